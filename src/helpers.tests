@@ -1,6 +1,11 @@
-// Short ways to write times in tests.
+// Short ways to write times and weather in tests.
 import ./schedule { Span }
+import ./weather { Conditions, Reading, Temperature, Wind }
 
 pub fn minute(count: Int) -> Moment { Moment.epoch() + 1m * count }
 
 pub fn minutes(start: Int, end: Int) -> Span { Span { start: minute(start), end: minute(end) } }
+
+pub fn reading_at(at: Int, wind: Wind, temperature: Temperature) -> Reading {
+  Reading { time: minute(at), conditions: Conditions { wind, temperature } }
+}

@@ -1,0 +1,80 @@
+// What the weather was at each moment, as far as the readings say.
+import ./schedule { Span }
+
+// Exact decimals put a reading that's on a cell's edge in the right cell.
+pub type Measure = Decimal(3)
+
+// These ranges take in the world records, and leave out loggers' codes such as -99 and 9999.
+pub type Wind = Measure where 0 <= it <= 120          // m/s
+pub type Temperature = Measure where -90 <= it <= 60  // °C
+
+pub data Conditions { wind: Wind, temperature: Temperature }
+
+// A reading has no conditions if a sensor failed.
+pub data Reading { time: Moment, conditions: Conditions? }
+
+// The longest time that one reading stands for.
+pub type Interval = Duration where it > 0s, "must be more than 0s"
+
+pub data Period { span: Span, conditions: Conditions }
+
+pub type Timeline { pub readonly periods: List<Period> }
+  // No moment has two kinds of weather.
+  claim are_in_order(@periods)
+
+spec fn are_in_order(periods: [Period]) -> Bool {
+  every later in 0..periods.size {
+    every earlier in 0..later { periods[earlier].span.end <= periods[later].span.start }
+  }
+}
+
+pub data ConflictingReadings { time: Moment }
+
+// Each reading lasts until the next one or the end of its interval, whichever comes first.
+pub fn Timeline.new(readings: [Reading], interval: Interval) -> Timeline {
+  sorted = readings.sorted_by(reading => reading.time)
+  var periods = List<Period>()
+  for at, reading in sorted {
+    invariant are_in_order(periods)
+    invariant at == sorted.size or every period in periods { period.span.end <= sorted[at].time }
+
+    var end = reading.time + interval
+    if sorted.get(at + 1) is some(next) {
+      if next == reading { continue }
+      if next.time == reading.time { fail ConflictingReadings { time: reading.time } }
+      end = min(end, next.time)
+    }
+
+    if reading.conditions is some(conditions) {
+      periods.push(Period { span: Span { start: reading.time, end }, conditions })
+    }
+  }
+
+  Timeline { periods }
+}
+
+pub fn Timeline.at(self, time: Moment) -> Conditions? {
+  claim every period in @periods {
+    if period.span.has(time) { result == period.conditions }
+  }
+
+  claim if result is not none {
+    any period in @periods { period.span.has(time) }
+  }
+
+  period = try @periods.get(@periods.partition_point(each => each.span.end <= time))
+  if period.span.has(time) { period.conditions } else { none }
+}
+
+// Returns the parts of the span for which the weather is known.
+pub fn Timeline.during(self, span: Span) -> List<Period> {
+  first = @periods.partition_point(period => period.span.end <= span.start)
+  var parts = List<Period>()
+  for period in @periods[first..] {
+    start = max(period.span.start, span.start)
+    if start >= span.end { break }
+    parts.push(Period { ..period, span: Span { start, end: min(period.span.end, span.end) } })
+  }
+
+  parts
+}
