@@ -1,7 +1,7 @@
 // A turbine's power curve.
 import ./weather { Period, Wind }
 
-type Kilowatts = Decimal(3)
+pub type Kilowatts = Decimal(3)
 pub type Power = Kilowatts where it >= 0
 
 // In microjoules, which are watts times microseconds. Whole numbers add up exactly, so rounding in
