@@ -69,7 +69,7 @@ pub fn Grid.covering(seen: [Conditions], steps: Steps) -> Grid? {
   }
 }
 
-fn Cell.add(edit self, more: Cell) {
+pub fn Cell.add(edit self, more: Cell) {
   @passes += more.passes
   @listening_micros += more.listening_micros
   @energy += more.energy

@@ -1,0 +1,143 @@
+// Tests every pair of limits on the grid, and chooses the cheapest that meets the target.
+import ./grid { Cell, Grid }
+import ./power { Energy }
+
+pub type Percent = Decimal(1)
+pub type Target = Percent where 0 < it <= 100, "must be above 0 and at most 100"
+
+// The blades pause when the wind is below one edge of the grid, and the temperature is at or above
+// another.
+pub data Limits { wind_edge: Size, temperature_edge: Size }
+
+pub data Plan { limits: Limits, covered: Size, lost: Energy }
+
+spec fn Limits.are_on(self, totals: Grid) -> Bool {
+  @wind_edge <= totals.winds.bands and @temperature_edge <= totals.temperatures.bands
+}
+
+spec fn Limits.passes_covered(self, totals: Grid) -> Int {
+  totals.columns[..@wind_edge].sum(column => column[@temperature_edge..].sum(cell => cell.passes))
+}
+
+spec fn Limits.energy_lost(self, totals: Grid) -> Int {
+  totals.columns[..@wind_edge].sum(column => column[@temperature_edge..].sum(cell => cell.energy))
+}
+
+spec fn Limits.meet(self, target: Target, totals: Grid) -> Bool {
+  @passes_covered(totals) * 1000 >= totals.passes() * target.units
+}
+
+spec fn Plan.is_true_of(self, totals: Grid) -> Bool {
+  @limits.are_on(totals)
+    and @covered == @limits.passes_covered(totals)
+    and @lost == @limits.energy_lost(totals)
+}
+
+// Among equally cheap plans, the best covers the most passes, and then has the narrowest limits.
+fn Plan.rank(self) -> (Energy, Int, Int, Int) {
+  (@lost, -@covered, @limits.wind_edge, -@limits.temperature_edge)
+}
+
+pub fn cheapest(totals: Grid, target: Target) -> Plan {
+  claim result.is_true_of(totals)
+
+  // The chosen limits cover at least the target share of matched passes.
+  claim result.limits.meet(target, totals)
+
+  // No other limits on the grid do that for less.
+  claim every other: Limits {
+    if other.are_on(totals) and other.meet(target, totals) {
+      result.lost <= other.energy_lost(totals)
+    }
+  }
+
+  // If there are bats, rounding never leaves them all unprotected.
+  claim if totals.passes() > 0 { result.covered > 0 and result.limits.wind_edge > 0 }
+
+  needed = (i128(totals.total().passes) * target.units + 999) / 1000
+  all_plans(totals).filter(plan => plan.covered >= needed).min_by(plan => plan.rank())
+    else panic("pausing in every cell covers every pass")
+}
+
+// Returns the plans that cover more than any cheaper one does, from the cheapest up.
+pub fn frontier(totals: Grid) -> List<Plan> {
+  var best = List<Plan>()
+  for plan in all_plans(totals).sorted_by(plan => plan.rank()) {
+    if best.last() is some(cheaper) and cheaper.covered >= plan.covered { continue }
+    best.push(plan)
+  }
+
+  best
+}
+
+fn all_plans(totals: Grid) -> List<Plan> {
+  claim every plan in result { plan.is_true_of(totals) }
+  claim every limits: Limits {
+    if limits.are_on(totals) { limits.are_in(result) }
+  }
+
+  var latest = List.filled_by(totals.temperatures.bands + 1, temperature_edge => Plan {
+    limits: Limits { wind_edge: 0, temperature_edge },
+    covered: 0,
+    lost: 0,
+  })
+
+  var plans = List<Plan>()
+  for wind_edge in 0..totals.winds.bands + 1 {
+    invariant are_plans_at(latest, max(wind_edge - 1, 0), totals)
+    invariant every plan in plans { plan.is_true_of(totals) }
+    invariant every limits: Limits {
+      if limits.are_on(totals) and limits.wind_edge < wind_edge { limits.are_in(plans) }
+    }
+
+    if wind_edge > 0 { raise_wind_limit(edit latest, wind_edge - 1, totals) }
+    prove every limits: Limits {
+      if limits.are_on(totals) and limits.wind_edge == wind_edge {
+        latest[limits.temperature_edge].limits == limits and limits.are_in(latest)
+      }
+    }
+
+    plans.extend(latest)
+  }
+
+  plans
+}
+
+spec fn Limits.are_in(self, plans: [Plan]) -> Bool {
+  any plan in plans { plan.limits == self }
+}
+
+// Whether these are the plans for one wind limit, in order of their temperature limits.
+spec fn are_plans_at(plans: [Plan], wind_edge: Int, totals: Grid) -> Bool {
+  plans.size == totals.temperatures.bands + 1
+    and every row in 0..plans.size { plans[row].is_at(wind_edge, row, totals) }
+}
+
+spec fn Plan.is_at(self, wind_edge: Int, temperature_edge: Int, totals: Grid) -> Bool {
+  @is_true_of(totals)
+    and @limits.wind_edge == wind_edge
+    and @limits.temperature_edge == temperature_edge
+}
+
+// Adds the next column to each plan. Going from warm to cold visits each cell just once.
+fn raise_wind_limit(edit plans: List<Plan>, wind_edge: Size, totals: Grid) {
+  proved require wind_edge < totals.winds.bands and are_plans_at(plans, wind_edge, totals)
+  claim are_plans_at(plans, wind_edge + 1, totals)
+
+  column = totals.columns[wind_edge]
+  var warmer = Cell {}
+  for row in reverse 0..plans.size {
+    invariant plans.size == column.size + 1
+    invariant warmer.passes == column[min(row, column.size)..].sum(cell => cell.passes)
+    invariant warmer.energy == column[min(row, column.size)..].sum(cell => cell.energy)
+    invariant every at in 0..row { plans[at].is_at(wind_edge, at, totals) }
+    invariant every at in row..plans.size { plans[at].is_at(wind_edge + 1, at, totals) }
+
+    if row < column.size { warmer.add(column[row]) }
+    plans[row] = Plan {
+      limits: Limits { wind_edge: wind_edge + 1, temperature_edge: row },
+      covered: plans[row].covered + warmer.passes,
+      lost: plans[row].lost + warmer.energy,
+    }
+  }
+}
