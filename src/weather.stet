@@ -4,6 +4,8 @@ import ./schedule { Span }
 // Exact decimals put a reading that's on a cell's edge in the right cell.
 pub type Measure = Decimal(3)
 
+pub fn show(value: Measure) -> Text { value.text().without_trailing_zeros() }
+
 // These ranges take in the world records, and leave out loggers' codes such as -99 and 9999.
 pub type Wind = Measure where 0 <= it <= 120          // m/s
 pub type Temperature = Measure where -90 <= it <= 60  // °C

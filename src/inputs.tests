@@ -1,0 +1,61 @@
+import ./helpers { minute, minutes }
+
+fn conditions_of(cells: Str) -> Conditions? {
+  timeline("time,wind,temperature\n1970-01-01T00:00:00Z,{cells}\n", 10m).at(minute(0))
+}
+
+fn complaint<T>(parse: fn() -> T fails Invalid) -> Text {
+  _ = parse() catch invalid { return invalid.message }
+  "accepted"
+}
+
+test "a spreadsheet's export is read, with times in any zone" {
+  text = "\u{feff}Time,kHz, Detector\r\n1970-01-01 02:01:00.5+02:00,45, mast\r\n,,\r\n"
+  expect clicks(text).get("mast") == [minute(1) + 500ms]
+}
+
+test "a run can't end before it starts" {
+  header = "detector,start,end\n"
+  expect runs("{header}a,1970-01-01T00:01:00Z,1970-01-01T00:02:00Z").get("a") == [minutes(1, 2)]
+  expect complaint(() => runs("{header}a,1970-01-01T00:02:00Z,1970-01-01T00:01:00Z"))
+    == "line 2: end can't be before start"
+}
+
+test "a click needs its columns, a detector and a time zone" {
+  expect complaint(() => clicks("")) == "no column is named detector"
+  expect complaint(() => clicks("detector,when\n")) == "no column is named time"
+  expect complaint(() => clicks("detector,time\n,1970-01-01T00:00:00Z"))
+    == "line 2: detector can't be blank"
+  expect complaint(() => clicks("detector,time\na,1970-01-01T00:00:00"))
+    .starts_with("line 2: time must be like")
+  expect complaint(() => clicks("detector,time\na")).starts_with("line 2: ")
+}
+
+test "a long fraction stays on its side of an edge" {
+  expect conditions_of("5.4999999,-0.0000001") == Conditions { wind: 5.499, temperature: -0.001 }
+  expect conditions_of("0.3,1.005") == Conditions { wind: 0.3, temperature: 1.005 }
+}
+
+test "a missing value is a gap in the weather" {
+  expect conditions_of(each(",12", "3,", "NA,12", "3,NAN")) is none
+}
+
+test "a logger's error code isn't taken for weather" {
+  expect complaint(() => conditions_of(each("9999,12", "-1,", "calm,12", "inf,12")))
+    == "line 2: wind must be from 0 to 120 m/s"
+  expect complaint(() => conditions_of(each("3,-99", ",61")))
+    == "line 2: temperature must be from -90 to 60 °C"
+}
+
+test "rows that contradict each other are named" {
+  expect complaint(() => conditions_of("3,12\n1970-01-01T01:00:00+01:00,4,12"))
+    == "two readings for 1970-01-01T00:00:00Z disagree"
+  expect complaint(() => curve("wind,power\n3.5,0\n3.5,1")) == "two points for 3.5 m/s disagree"
+}
+
+test "a power curve has two points or more, and none below zero" {
+  expect curve("wind,power\n3,0\n25,2000").cut_out() == 25
+  expect complaint(() => curve("wind,power\n3,0")) == "a power curve needs at least two points"
+  expect complaint(() => curve("wind,power\n3,-1"))
+    == "line 2: power must be a number of kW, and not negative"
+}
