@@ -1,10 +1,24 @@
 // Matches passes, listening time and energy to the weather.
 import ./grid { Cell, Grid, Steps }
+import ./passes
 import ./power
-import ./schedule { Schedule }
+import ./schedule { Schedule, Span }
 import ./weather { Period, Timeline }
 
 pub data Detector { name: Text, passes: List<Moment>, running: Schedule }
+
+// A detector that has only runs heard no bats. One that has only clicks has unmatched passes.
+pub fn detectors_from(
+  clicks: Map<Text, List<Moment>>,
+  runs: Map<Text, List<Span>>,
+  gap: passes.Gap,
+) -> List<Detector> {
+  Set.of(clicks.keys() + runs.keys()).keys().map(name => Detector {
+    name,
+    passes: if clicks.get(name) is some(times) { passes.group(times, gap) } else { [] },
+    running: Schedule(runs.get(name) else []),
+  })
+}
 
 pub data Survey { detectors: List<Detector>, weather: Timeline, turbine: power.Curve }
 
@@ -57,7 +71,7 @@ fn Survey.effort(self, steps: Steps) -> Grid? {
   claim if result is some(totals) { totals.passes() == 0 }
 
   // Two detectors listen for twice as long as one, but the turbine only makes its energy once.
-  monitored = @weather_during(Schedule(@detectors.flat_map(each => each.running.spans)))
+  monitored = @monitored_weather()
   var totals = try Grid.covering(monitored.map(period => period.conditions), steps)
   for period in monitored {
     totals.add(period.conditions, Cell { energy: @turbine.energy(period) })
@@ -70,6 +84,11 @@ fn Survey.effort(self, steps: Steps) -> Grid? {
   }
 
   totals
+}
+
+// Returns the weather while at least one detector was running.
+pub fn Survey.monitored_weather(self) -> List<Period> {
+  @weather_during(Schedule(@detectors.flat_map(each => each.running.spans)))
 }
 
 fn Survey.weather_during(self, running: Schedule) -> List<Period> {

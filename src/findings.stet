@@ -1,0 +1,96 @@
+// What a survey shows, and the words for it.
+import ./grid { Cell }
+import ./pausing { Percent, Plan, Target }
+import ./power { Energy }
+import ./survey { Survey, Tally }
+import ./weather
+
+pub data Findings { tally: Tally, total: Cell, target: Target, chosen: Plan }
+
+pub fn Findings.new(take tally: Tally, target: Target) -> Findings {
+  Findings {
+    total: tally.grid.total(),
+    target,
+    chosen: pausing.cheapest(tally.grid, target),
+    tally,
+  }
+}
+
+pub fn Findings.advice(self) -> Text {
+  if @total.passes == 0 { return "No passes were matched, so no limits were chosen." }
+  "Pause when {@describe(@chosen.limits)}."
+}
+
+pub fn Findings.describe(self, limits: pausing.Limits) -> Text {
+  wind = weather.show(@tally.grid.winds.edge(limits.wind_edge))
+  temperature = weather.show(@tally.grid.temperatures.edge(limits.temperature_edge))
+  "wind is below {wind} m/s and temperature is at least {temperature} °C"
+}
+
+// This rounds down, so that coverage is never overstated.
+pub fn Findings.coverage(self, plan: Plan) -> Text {
+  percent(
+    Percent.from_ratio(100 * plan.covered, @total.passes, :down)
+      else panic("there are matched passes")
+  )
+}
+
+pub fn Findings.outcome(self) -> Text? {
+  if @total.passes == 0 { return none }
+  share = if @chosen.lost == 0 { 0.0 } else { 100 * F64(@chosen.lost) / F64(@total.energy) }
+  "That covers {@coverage(@chosen)} of matched passes (target {percent(@target)}) and loses "
+    + "{energy(@chosen.lost)}, {rounded(share)}% of the energy in the monitored time."
+}
+
+pub fn Findings.accounting(self) -> Text {
+  all = @total.passes + @tally.unmatched()
+  "{pass_count(all)}: {@total.passes.with_commas()} matched in {rounded(@total.hours())} h of listening, "
+    + "{@tally.unmatched().with_commas()} unmatched ({@tally.detector_off.with_commas()} outside "
+    + "running times, {@tally.no_weather.with_commas()} without weather)."
+}
+
+pub fn Findings.summary(self) -> Text {
+  var lines: List<Text> = [@accounting(), @advice()]
+  if @outcome() is some(line) { lines.push(line) }
+  lines.join("\n")
+}
+
+// Points out input that's allowed, but is often a mistake that would skew the limits.
+pub fn warnings(given: Survey) -> List<Text> {
+  var found = List<Text>()
+  for detector in given.detectors {
+    if detector.running.spans.is_empty() {
+      found.push("detector \"{detector.name}\" has clicks but no running times")
+    }
+  }
+
+  cut_out = given.turbine.cut_out()
+  if given.monitored_weather().any(period => period.conditions.wind > cut_out) {
+    found.push(
+      "the power curve ends at {weather.show(cut_out)} m/s, so stronger winds count as no power"
+    )
+  }
+
+  found
+}
+
+pub fn pass_count(count: Int) -> Text {
+  if count == 1 { "1 pass" } else { "{count.with_commas()} passes" }
+}
+
+pub fn percent(share: Percent) -> Text { "{share.text().without_trailing_zeros()}%" }
+
+pub fn energy(amount: Energy) -> Text {
+  kilowatt_hours = power.kilowatt_hours(amount)
+  if kilowatt_hours < 1000 {
+    "{rounded(kilowatt_hours)} kWh"
+  } else {
+    "{rounded(kilowatt_hours / 1000)} MWh"
+  }
+}
+
+// Keeps three significant digits or the whole part, so that a small amount never reads as 0.
+pub fn rounded(value: F64) -> Text {
+  places = (2 - value.log10().floor()).to_int_clamped(0, 15)
+  value.to_fixed(places).without_trailing_zeros().with_commas()
+}

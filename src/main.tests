@@ -1,0 +1,94 @@
+// These tests run the real main on a simulated machine.
+import server/scenarios { CommandResult, run_command, write_file }
+
+// Two passes in a calm, warm half hour, one in a windy one, and none in a cold one. Then there's
+// one with no weather, and one after the detector has stopped.
+const clicks_csv = """
+  detector,time
+  mast,2026-08-01T22:05:00Z
+  mast,2026-08-01T22:05:00.4Z
+  mast,2026-08-01T22:05:03Z
+  mast,2026-08-01T22:40:00Z
+  mast,2026-08-01T23:35:00Z
+  mast,2026-08-01T23:50:00Z
+  """
+const runs_csv = "detector,start,end\nmast,2026-08-01T22:00:00Z,2026-08-01T23:45:00Z"
+const weather_csv = """
+  time,wind,temperature
+  2026-08-01T22:00:00Z,4,16
+  2026-08-01T22:30:00Z,6,14
+  2026-08-01T23:00:00Z,4,9
+  """
+const power_csv = "wind,power\n3,0\n13,1000"
+
+fn with_survey(scene: fn()) {
+  scenarios.run(
+    main,
+    autostart: false,
+    files: [("c", clicks_csv), ("r", runs_csv), ("w", weather_csv), ("p", power_csv)],
+    scene,
+  )
+}
+
+const usual = "--clicks c --runs r --weather w --power p --interval 30m"
+
+test "a survey that was worked out by hand" with scenarios {
+  with_survey(() => {
+    ran = run_command("{usual} --target 60")
+    expect ran.exit_code == 0
+    expect ran.stderr.lines() == [
+      "5 passes: 3 matched in 1.5 h of listening, 2 unmatched (1 outside running times, 1 without weather).",
+      "Pause when wind is below 4.5 m/s and temperature is at least 16 °C.",
+      "That covers 66.6% of matched passes (target 60%) and loses 50 kWh, 20% of the energy in the monitored time.",
+    ]
+  })
+}
+
+test "the options change the passes and the grid" with scenarios {
+  with_survey(() => {
+    expect run_command(usual).stderr.contains("below 6.5 m/s and temperature is at least 14 °C")
+    expect run_command("{usual} --gap 5s").stderr.starts_with("4 passes: 2 matched")
+    expect run_command("{usual} --wind-step 2 --temperature-step 5").stderr
+      .contains("below 8 m/s and temperature is at least 10 °C")
+  })
+}
+
+test "a survey with no bats has no limits" with scenarios {
+  with_survey(() => {
+    write_file("c", "detector,time\n")
+    ran = run_command(usual)
+    expect ran.exit_code == 0
+    expect ran.stderr.ends_with("\nNo passes were matched, so no limits were chosen.\n")
+  })
+}
+
+test "a misspelled detector and a short power curve get warnings" with scenarios {
+  with_survey(() => {
+    write_file("c", "{clicks_csv}\nMast,2026-08-01T22:05:00Z")
+    write_file("p", "wind,power\n3,0\n5,200")
+    expect run_command(usual).stderr.lines()[..3] == [
+      "batmap: warning: detector \"Mast\" has clicks but no running times",
+      "batmap: warning: the power curve ends at 5 m/s, so stronger winds count as no power",
+      "6 passes: 3 matched in 1.5 h of listening, 3 unmatched (2 outside running times, 1 without weather).",
+    ]
+  })
+}
+
+fn refusal(message: Str) -> CommandResult {
+  CommandResult { exit_code: 1, stderr: "batmap: {message}\n" }
+}
+
+test "input that can't be used is refused" with scenarios {
+  with_survey(() => {
+    write_file("w", "time,wind,temperature\n")
+    expect run_command(usual) == refusal("no detector was running while the weather was known")
+    write_file("r", "detector,start\n")
+    expect run_command(usual) == refusal("r: no column is named end")
+    expect run_command("{usual} --clicks x") == refusal("x: no such file or folder")
+  })
+}
+
+test "an option that's out of range is refused" with scenarios {
+  option = each("--target 0", "--target 100.1", "--wind-step 0", "--interval 0s", "--gap=-1s")
+  with_survey(() => { expect run_command("{usual} {option}").exit_code == 2 })
+}
