@@ -30,7 +30,9 @@ pub data Cell {
   energy: Energy = 0,          // what the turbine would have made while any of them listened
 }
 
-pub fn Cell.hours(self) -> F64 { F64(@listening_micros) / 3.6e9 }
+const micros_per_hour = 3.6e9
+
+pub fn Cell.hours(self) -> F64 { F64(@listening_micros) / micros_per_hour }
 
 pub type Activity = never_monitored | no_bats | passes_per_hour(F64)
 
@@ -39,7 +41,10 @@ pub fn Cell.activity(self) -> Activity {
   claim (result is :no_bats) == (@listening_micros != 0 and @passes == 0)
 
   if @listening_micros == 0 { return :never_monitored }
-  if @passes == 0 { :no_bats } else { :passes_per_hour(F64(@passes) / @hours()) }
+  if @passes == 0 { return :no_bats }
+
+  // Dividing just once keeps a round rate exact, so it gets the shade that the legend shows.
+  :passes_per_hour(F64(@passes) * micros_per_hour / F64(@listening_micros))
 }
 
 // There's a column for each band of wind, from calm upward. Its cells go from cold to warm.

@@ -7,6 +7,7 @@ import ./grid
 import ./inputs
 import ./passes
 import ./pausing
+import ./picture
 import ./survey { Survey }
 import ./weather
 
@@ -17,6 +18,7 @@ data Options {
   runs: cli.File,                    // CSV of detector,start,end
   weather: cli.File,                 // CSV of time,wind,temperature (m/s, °C)
   power: cli.File,                   // CSV of wind,power (m/s, kW)
+  out: cli.File?,                    // save the SVG here instead of printing it
   target: pausing.Target = 90,       // percent of matched passes to cover
   gap: passes.Gap = 1s,              // a longer silence ends a pass
   interval: weather.Interval = 10m,  // the longest that a weather reading lasts
@@ -24,13 +26,13 @@ data Options {
   temperature_step: grid.Step = 2,   // a cell's height in °C
 }
 
-Options is cli.Cli
+Options is cli.Cli { out as "-o --out" }
 
 // A run that can't go on, with the message for the user.
 data Failure { message: Text }
 
 fn load<T: Owned>(file: cli.File, parse: fn(Str) -> T fails inputs.Invalid) -> T {
-  text = io.read_text(file.path()) catch e { fail Failure { message: "{e.unquoted()}" } }
+  text = io.read_text(file.path())
   parse(text) catch e { fail Failure { message: "{file.text()}: {e.message}" } }
 }
 
@@ -44,20 +46,36 @@ fn load_survey(options: Options) -> Survey {
   }
 }
 
+fn protect_inputs(options: Options) {
+  out = options.out else return
+  for input in [options.clicks, options.runs, options.weather, options.power] {
+    if io.is_same_file(out.path(), input.path()) {
+      fail Failure { message: "--out would overwrite {input.text()}" }
+    }
+  }
+}
+
 fn run(options: Options) {
+  protect_inputs(options)
   given = load_survey(options)
   for warning in findings.warnings(given) { io.print_error("batmap: warning: {warning}") }
 
   tally = given.tally(grid.Steps { wind: options.wind_step, temperature: options.temperature_step })
     else fail Failure { message: "no detector was running while the weather was known" }
   found = Findings(tally, options.target)
+  io.save_or_print(options.out?.path(), add => add(picture.draw(found)))
   io.print_error(found.summary())
 }
 
 fn main() -> u8 {
   options = cli.read<Options>("batmap") catch e { return cli.report(e) }
   run(options) catch e {
-    return io.report(1, "batmap: {system.unquoted_line(e.message)}")
+    message: Text = match e {
+      Failure(failure) => failure.message
+      io.Error(failure) => "{failure.unquoted()}"
+    }
+
+    return io.report(1, "batmap: {system.unquoted_line(message)}")
   }
 
   0

@@ -1,5 +1,5 @@
 // These tests run the real main on a simulated machine.
-import server/scenarios { CommandResult, run_command, write_file }
+import server/scenarios { CommandResult, check_all_or_nothing, read_file, run_command, write_file }
 
 // Two passes in a calm, warm half hour, one in a windy one, and none in a cold one. Then there's
 // one with no weather, and one after the detector has stopped.
@@ -91,4 +91,22 @@ test "input that can't be used is refused" with scenarios {
 test "an option that's out of range is refused" with scenarios {
   option = each("--target 0", "--target 100.1", "--wind-step 0", "--interval 0s", "--gap=-1s")
   with_survey(() => { expect run_command("{usual} {option}").exit_code == 2 })
+}
+
+test "the picture is printed or saved, and never replaces an input" with scenarios {
+  with_survey(() => {
+    printed = run_command(usual).stdout
+    expect printed.starts_with("<svg ") and printed.ends_with("</svg>\n")
+    expect run_command("{usual} -o map.svg").stdout == ""
+    expect read_file("map.svg") == printed
+    expect run_command("{usual} -o ./w") == refusal("--out would overwrite w")
+    expect read_file("w") == weather_csv
+  })
+}
+
+test "whatever fails, the saved picture is the old one or the new one" with scenarios {
+  with_survey(() => {
+    write_file("map.svg", "old")
+    check_all_or_nothing("{usual} -o map.svg")
+  })
 }

@@ -1,0 +1,26 @@
+// Lays out the whole SVG.
+import markup
+import ./drawing { accent, bold, ink, label }
+import ./findings { Findings }
+import ./heat_map
+
+const title = "Bat activity by weather"
+const margin = 24.0
+
+pub fn draw(found: Findings) -> Text {
+  var body = bold(label(margin, 42, title, size: 24, fill: ink))
+  body.add(bold(label(margin, 72, found.advice(), size: 17, fill: accent)))
+  if found.outcome() is some(outcome) { body.add(label(margin, 95, outcome, size: 14, fill: ink)) }
+  body.add(heat_map.draw(found))
+  body.add(label(margin, 698, found.accounting(), size: 13))
+  svg: Html = """
+    <svg xmlns='http://www.w3.org/2000/svg' width='1260' height='720' viewBox='0 0 1260 720'
+      font-family='Helvetica, Arial, sans-serif' role='img'>
+    <title>{title}</title>
+    <desc>{found.summary()}</desc>
+    <rect width='100%' height='100%' fill='white'/>
+    {body}</svg>
+
+    """
+  svg.xml()
+}
