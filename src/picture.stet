@@ -1,5 +1,6 @@
 // Lays out the whole SVG.
 import markup
+import ./coverage_curve
 import ./drawing { accent, bold, ink, label }
 import ./findings { Findings }
 import ./heat_map
@@ -12,6 +13,7 @@ pub fn draw(found: Findings) -> Text {
   body.add(bold(label(margin, 72, found.advice(), size: 17, fill: accent)))
   if found.outcome() is some(outcome) { body.add(label(margin, 95, outcome, size: 14, fill: ink)) }
   body.add(heat_map.draw(found))
+  body.add(coverage_curve.draw(found))
   body.add(label(margin, 698, found.accounting(), size: 13))
   svg: Html = """
     <svg xmlns='http://www.w3.org/2000/svg' width='1260' height='720' viewBox='0 0 1260 720'

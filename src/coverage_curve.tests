@@ -1,0 +1,31 @@
+import ./grid { Cell, Grid, Steps }
+import ./survey { Tally }
+import ./weather { Conditions, Measure }
+
+// Takes the passes and the kilowatt-hours in each band of wind, from calm upward.
+fn svg_of(bands: [(Size, Int)]) -> Text {
+  seen = List.filled_by(bands.size, at => Conditions { wind: Measure(at), temperature: 12 })
+  var totals = Grid.covering(seen, Steps { wind: 1, temperature: 1 }) else panic("there are bands")
+  for at, (passes, kwh) in bands {
+    totals.add(seen[at], Cell { passes, energy: kwh * 3_600_000_000_000 })
+  }
+
+  draw(Findings(Tally { grid: totals }, 70)).into_text()
+}
+
+test "the curve steps up through the chosen plan" {
+  svg = svg_of([(2, 0), (1, 1000), (1, 3000)])
+  expect svg.contains("d='M870.00 570.00H870.00V360.00H960.00V255.00H1230.00V150.00'")
+  expect svg.contains("<circle id='chosen' cx='960.00' cy='255.00'")
+  expect svg.contains(">75% for 1 MWh<") and svg.contains(">Lost energy (MWh)<")
+  expect svg.contains("dasharray='5 4'><line x1='870.00' y1='276.00'")
+}
+
+test "full coverage may cost nothing" {
+  expect svg_of([(2, 0), (0, 10)]).contains("<circle id='chosen' cx='870.00' cy='150.00'")
+}
+
+test "there's no curve without passes" {
+  svg = svg_of([(0, 10)])
+  expect svg.contains("No matched passes") and not svg.contains("<circle")
+}
