@@ -59,3 +59,18 @@ test "a power curve has two points or more, and none below zero" {
   expect complaint(() => curve("wind,power\n3,-1"))
     == "line 2: power must be a number of kW, and not negative"
 }
+
+test "a damaged file is read or refused, and never panics" (position: u8, replacement: Text) {
+  // Other columns are ignored, so this one text is valid as each of the four files.
+  intact = """
+    detector,time,start,end,wind,temperature,power
+    a,2026-08-01T22:00:00Z,2026-08-01T21:00:00Z,2026-08-01T23:00:00Z,3.5,-1,0
+    a,2026-08-01T22:10:00Z,2026-08-01T21:00:00Z,2026-08-01T23:00:00Z,4.5,12,90
+    """
+  at = Int(position) % intact.size
+  text = "{intact[..at]}{replacement}{intact[at + 1..]}"
+  _ = complaint(() => clicks(text))
+  _ = complaint(() => runs(text))
+  _ = complaint(() => timeline(text, 10m))
+  _ = complaint(() => curve(text))
+}

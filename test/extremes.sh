@@ -1,0 +1,28 @@
+#!/bin/sh
+# Runs the built program on the largest grid, the longest run and a huge turbine, all at once.
+set -eu
+
+cat > clicks.csv <<END
+detector,time
+a,0000-01-01T00:00:00Z
+a,9999-12-31T23:59:58Z
+END
+cat > runs.csv <<END
+detector,start,end
+a,0000-01-01T00:00:00Z,9999-12-31T23:59:59Z
+END
+cat > weather.csv <<END
+time,wind,temperature
+0000-01-01T00:00:00Z,120,-90
+5000-01-01T00:00:00Z,0,60
+END
+cat > power.csv <<END
+wind,power
+0,0
+120,9000000000000000
+END
+
+"$PROGRAM" --clicks clicks.csv --runs runs.csv --weather weather.csv --power power.csv \
+  --wind-step 0.1 --temperature-step 0.1 --interval 50000000h > map.svg 2> summary \
+  || { cat summary; exit 1; }
+grep -q 'below 120.1 m/s and temperature is at least -90 °C' summary || { cat summary; exit 1; }
