@@ -21,7 +21,6 @@ pub fn group(clicks: [Moment], gap: Gap) -> List<Moment> {
   sorted = clicks.sorted()
   var starts = List<Moment>()
   for at, click in sorted {
-    invariant every i in 1..starts.size { starts[i - 1] < starts[i] }
     invariant starts.is_empty() or (at > 0 and starts[starts.size - 1] <= sorted[at - 1])
 
     if at == 0 or click - sorted[at - 1] > gap { starts.push(click) }

@@ -85,7 +85,8 @@ fn all_plans(totals: Grid) -> List<Plan> {
   var plans = List<Plan>()
   for wind_edge in 0..totals.winds.bands + 1 {
     invariant are_plans_at(latest, max(wind_edge - 1, 0), totals)
-    invariant every plan in plans { plan.is_true_of(totals) }
+
+    // Every pair with a lower wind limit has been listed.
     invariant every limits: Limits {
       if limits.are_on(totals) and limits.wind_edge < wind_edge { limits.are_in(plans) }
     }

@@ -28,8 +28,6 @@ pub fn Schedule.new(runs: [Span]) -> Schedule {
   sorted = runs.sorted_by(run => run.start)
   var spans = List<Span>()
   for at, run in sorted {
-    invariant are_apart(spans)
-    invariant spans.is_empty() or (at > 0 and spans[spans.size - 1].start <= sorted[at - 1].start)
     invariant every time: Moment { covers(spans, time) == covers(sorted[..at], time) }
 
     merge_last(edit spans, run)

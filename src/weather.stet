@@ -37,7 +37,6 @@ pub fn Timeline.new(readings: [Reading], interval: Interval) -> Timeline {
   sorted = readings.sorted_by(reading => reading.time)
   var periods = List<Period>()
   for at, reading in sorted {
-    invariant are_in_order(periods)
     invariant at == sorted.size or every period in periods { period.span.end <= sorted[at].time }
 
     var end = reading.time + interval
