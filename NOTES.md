@@ -12,3 +12,20 @@
 4. No pair of limits on the grid meets the target for less lost energy.
 5. Conditions that were never monitored look different from conditions with no bats.
 6. The outline encloses exactly the cells in which the chosen limits pause the blades.
+
+## Other rules
+- Clicks are grouped for each detector by itself, so a bat that two detectors hear makes two passes. Detector names are case-sensitive.
+- A pass is matched by its first click. It's unmatched if its own detector wasn't running then, or else if no reading covers that moment.
+- A run, a reading and a cell each include their start or lower edge, and not their end or upper edge.
+- A reading lasts until the next one or the end of `--interval`, whichever is first. A blank, `NA` or `NaN` value leaves a gap. Running time in a gap isn't listening time.
+- A repeated row counts once. Two readings for one time, or two powers for one wind, are refused if they disagree.
+- Wind outside 0 to 120 m/s, temperature outside -90 to 60 °C and negative power are refused, since they're likely to be a logger's error codes. Values are rounded down to three places.
+- Power follows straight lines between the curve's points, to the nearest watt, and is zero outside them. A curve needs two points.
+- The grid runs from calm to the windiest monitored cell, and from the coldest to the warmest. Its edges are multiples of the steps, which may be from 0.1 to 100.
+- The target is above 0 and at most 100, with at most one decimal place. Coverage is rounded down where it's shown.
+- Among equally cheap limits, those that cover the most passes win, then the lowest wind limit, then the highest temperature limit.
+- A cell that was never monitored adds no passes and no cost, and may lie inside the outline.
+- A cell with under an hour of listening has a dot. It sets the color scale only if no other cell has bats, but always counts toward the limits.
+- With no matched passes, the map is drawn without an outline or a curve. With no listening time at all, the run fails.
+- There's a warning for a detector with clicks but no running times, and for monitored wind beyond the end of the power curve.
+- `--out` is replaced whole or not at all, and can't be one of the inputs.
