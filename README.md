@@ -44,6 +44,6 @@ It exits with 1 if a file can't be used, and with 2 for a wrong option. [NOTES.m
 - Merging a detector's running times keeps the same moments, and has none twice. No moment has two kinds of weather.
 - Given the cells' totals, the chosen limits cover at least the target share of matched passes, and no limits on the grid do so for less energy.
 
-**Only tested:** that passes, hours and energy go in the right cells (against a minute-by-minute model), the rates, the power curve, reading the files, the summary, and the whole picture. That includes the outline's place, the curve, and that unmonitored cells look different from those with no bats.
+**Only tested:** that passes, hours and energy go in the right cells (against a minute-by-minute model), the rates, the power curve, reading the files, giving each detector its own clicks and runs, the summary, and the whole picture. That includes the outline's place, the curve, and that unmonitored cells look different from those with no bats.
 
 **Checked at run time:** the ranges of the input's numbers, and any overflow or bad index, which stops the program.
