@@ -53,6 +53,15 @@ test "the options change the passes and the grid" with scenarios {
   })
 }
 
+test "a detector that heard nothing still adds its hours" with scenarios {
+  with_survey(() => {
+    write_file("r", "{runs_csv}\nhedge,2026-08-01T22:00:00Z,2026-08-01T22:30:00Z")
+    ran = run_command(usual)
+    expect ran.stderr.starts_with("5 passes: 3 matched in 2 h of listening")
+    expect ran.stdout.contains("4 to 4.5 m/s, 16 to 18 °C: 2 passes in 1 h")
+  })
+}
+
 test "a survey with no bats has no limits" with scenarios {
   with_survey(() => {
     write_file("c", "detector,time\n")

@@ -2,7 +2,7 @@
 import ./grid { Cell, Grid, Steps }
 import ./passes
 import ./power
-import ./schedule { Schedule, Span }
+import ./schedule { Schedule, Span, covers }
 import ./weather { Period, Timeline }
 
 pub data Detector { name: Text, passes: List<Moment>, running: Schedule }
@@ -13,6 +13,29 @@ pub fn detectors_from(
   runs: Map<Text, List<Span>>,
   gap: passes.Gap,
 ) -> List<Detector> {
+  // Each name in either file makes exactly one detector.
+  claim every name: Text {
+    result.any(each => each.name == name) == (clicks.has(name) or runs.has(name))
+  }
+
+  claim result.all_distinct(each => each.name)
+
+  // It gets its own clicks and runs, and nobody else's.
+  claim every detector in result {
+    if clicks.get(detector.name) is some(own) {
+      detector.passes == passes.group(own, gap)
+    } else {
+      detector.passes.is_empty()
+    }
+  }
+
+  claim every detector in result {
+    every time: Moment {
+      covers(detector.running.spans, time)
+        == (runs.get(detector.name) is some(own) and covers(own, time))
+    }
+  }
+
   Set.of(clicks.keys() + runs.keys()).keys().map(name => Detector {
     name,
     passes: if clicks.get(name) is some(times) { passes.group(times, gap) } else { [] },

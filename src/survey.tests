@@ -14,6 +14,16 @@ fn survey_of(detectors: [Detector], readings: [Reading]) -> Survey {
   Survey { detectors, weather: Timeline(readings, 10m), turbine }
 }
 
+test "each detector keeps its own clicks and runs, even if it has only one of the two" {
+  clicks = Map<Text, List<Moment>>.of_pairs([("both", [minute(1)]), ("unlisted", [minute(2)])])
+  runs = Map<Text, List<Span>>.of_pairs([("silent", [minutes(3, 9)]), ("both", [minutes(0, 6)])])
+  expect detectors_from(clicks, runs, 1s) == [
+    Detector { ..detector_of([minutes(0, 6)], [1]), name: "both" },
+    Detector { ..detector_of([], [2]), name: "unlisted" },
+    Detector { ..detector_of([minutes(3, 9)], []), name: "silent" },
+  ]
+}
+
 test "two detectors double the hours but not the energy" {
   detectors = [detector_of([minutes(0, 6)], [1, 2]), detector_of([minutes(0, 6)], [1])]
   tally = survey_of(detectors, [reading_at(0, 2, 15)]).tally(whole_steps) else panic("monitored")
