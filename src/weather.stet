@@ -30,14 +30,61 @@ spec fn are_in_order(periods: [Period]) -> Bool {
   }
 }
 
+pub spec fn Period.says(self, time: Moment, conditions: Conditions) -> Bool {
+  @span.has(time) and @conditions == conditions
+}
+
+// Whether these periods have this weather at this moment.
+pub spec fn say(periods: [Period], time: Moment, conditions: Conditions) -> Bool {
+  any period in periods { period.says(time, conditions) }
+}
+
+// Whether this is the latest reading at that moment, and isn't too old.
+spec fn Reading.is_current(self, time: Moment, readings: [Reading], interval: Interval) -> Bool {
+  @time <= time < @time + interval and every other in readings { not (@time < other.time <= time) }
+}
+
+spec fn agree(readings: [Reading]) -> Bool {
+  every one in readings {
+    every other in readings { one.time != other.time or one == other }
+  }
+}
+
 pub data ConflictingReadings { time: Moment }
 
 // Each reading lasts until the next one or the end of its interval, whichever comes first.
 pub fn Timeline.new(readings: [Reading], interval: Interval) -> Timeline {
+  claim succeeds == agree(readings)
+
+  // The weather at each moment is that of the current reading, and is unknown if there's none.
+  claim if succeeds {
+    every time: Moment {
+      every conditions: Conditions {
+        say(result.periods, time, conditions) == any reading in readings {
+          reading.is_current(time, readings, interval) and reading.conditions == conditions
+        }
+      }
+    }
+  }
+
   sorted = readings.sorted_by(reading => reading.time)
   var periods = List<Period>()
   for at, reading in sorted {
     invariant at == sorted.size or every period in periods { period.span.end <= sorted[at].time }
+    invariant every earlier in 0..at {
+      every later in earlier..min(at + 1, sorted.size) {
+        sorted[earlier].time != sorted[later].time or sorted[earlier] == sorted[later]
+      }
+    }
+
+    invariant every time: Moment {
+      every conditions: Conditions {
+        say(periods, time, conditions)
+          == ((at == sorted.size or time < sorted[at].time) and any each in sorted {
+            each.is_current(time, sorted, interval) and each.conditions == conditions
+          })
+      }
+    }
 
     var end = reading.time + interval
     if sorted.get(at + 1) is some(next) {
