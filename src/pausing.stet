@@ -34,6 +34,16 @@ spec fn Plan.is_true_of(self, totals: Grid) -> Bool {
 }
 
 // Among equally cheap plans, the best covers the most passes, and then has the narrowest limits.
+spec fn Plan.beats(self, other: Plan) -> Bool {
+  if @lost != other.lost { return @lost < other.lost }
+  if @covered != other.covered { return @covered > other.covered }
+  if @limits.wind_edge != other.limits.wind_edge {
+    return @limits.wind_edge < other.limits.wind_edge
+  }
+
+  @limits.temperature_edge > other.limits.temperature_edge
+}
+
 fn Plan.rank(self) -> (Energy, Int, Int, Int) {
   (@lost, -@covered, @limits.wind_edge, -@limits.temperature_edge)
 }
@@ -51,6 +61,11 @@ pub fn cheapest(totals: Grid, target: Target) -> Plan {
     }
   }
 
+  // Ties are settled by the rule in NOTES.md.
+  claim every other: Plan {
+    if other.is_true_of(totals) and other.limits.meet(target, totals) { not other.beats(result) }
+  }
+
   // If there are bats, rounding never leaves them all unprotected.
   claim if totals.passes() > 0 { result.covered > 0 and result.limits.wind_edge > 0 }
 
@@ -59,15 +74,50 @@ pub fn cheapest(totals: Grid, target: Target) -> Plan {
     else panic("pausing in every cell covers every pass")
 }
 
+spec fn are_rising(plans: [Plan]) -> Bool {
+  every at in 1..plans.size {
+    plans[at - 1].lost < plans[at].lost and plans[at - 1].covered < plans[at].covered
+  }
+}
+
+// Whether one of these plans covers as much for no more energy, and wouldn't lose a tie.
+spec fn Plan.is_matched_in(self, plans: [Plan]) -> Bool {
+  any other in plans { other.covered >= @covered and not @beats(other) }
+}
+
 // Returns the plans that cover more than any cheaper one does, from the cheapest up.
 pub fn frontier(totals: Grid) -> List<Plan> {
+  claim every point in result { point.is_true_of(totals) }
+  claim are_rising(result)
+
+  // No limits on the grid lie above the curve.
+  claim every plan: Plan {
+    if plan.is_true_of(totals) { plan.is_matched_in(result) }
+  }
+
+  ranked = all_plans(totals).sorted_by(plan => plan.rank())
+  prove every plan: Plan {
+    if plan.is_true_of(totals) { ranked.has(plan) }
+  }
+
   var best = List<Plan>()
-  for plan in all_plans(totals).sorted_by(plan => plan.rank()) {
+  for at, plan in ranked {
+    invariant every point in best { point.is_true_of(totals) }
+    invariant are_rising(best)
+    invariant at == ranked.size or every point in best { not ranked[at].beats(point) }
+    invariant every done in 0..at { ranked[done].is_matched_in(best) }
+
     if best.last() is some(cheaper) and cheaper.covered >= plan.covered { continue }
     best.push(plan)
   }
 
   best
+}
+
+pub proof fn chosen_plan_is_on_the_curve(totals: Grid, target: Target) {
+  claim if cheapest(totals, target) returns chosen and frontier(totals) returns curve {
+    curve.has(chosen)
+  }
 }
 
 fn all_plans(totals: Grid) -> List<Plan> {
