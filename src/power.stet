@@ -13,10 +13,17 @@ pub fn kilowatt_hours(energy: Energy) -> F64 { F64(energy) / 3.6e12 }
 pub data Point { wind: Wind, power: Power }
 
 pub type Curve { points: List<Point> } where points.size >= 2
+  claim every later in 0..@points.size {
+    every earlier in 0..later { @points[earlier].wind < @points[later].wind }
+  }
 
 pub type InvalidCurve = too_few_points | conflicting_points(Wind)
 
 pub fn Curve.new(given: [Point]) -> Curve {
+  claim if succeeds {
+    every point: Point { result.points.has(point) == given.has(point) }
+  }
+
   var points = given.sorted_by(point => point.wind)
   points.dedup()
   if points.size < 2 { fail InvalidCurve.too_few_points }
@@ -31,12 +38,36 @@ pub fn Curve.new(given: [Point]) -> Curve {
 
 pub fn Curve.cut_out(self) -> Wind { @points[@points.size - 1].wind }
 
+// Whether the power is within half a watt of the straight line between two points.
+spec fn is_on_line(watts: Int, wind: Wind, low: Point, high: Point) -> Bool {
+  width = high.wind.units - low.wind.units
+  rise = high.power.units - low.power.units
+  error = (watts - low.power.units) * width - rise * (wind.units - low.wind.units)
+  2 * error.abs() <= width
+}
+
 // Follows a straight line between points. Outside them, the turbine is stopped.
-fn Curve.watts(self, wind: Wind) -> Int {
+pub fn Curve.watts(self, wind: Wind) -> Int {
+  claim never panics
+  claim if wind < @points[0].wind or wind > @points[@points.size - 1].wind { result == 0 }
+  claim every at in 1..@points.size {
+    if @points[at - 1].wind <= wind <= @points[at].wind {
+      is_on_line(result, wind, @points[at - 1], @points[at])
+    }
+  }
+
+  // Pausing never gains energy.
+  claim result >= 0
+
   if wind < @points[0].wind or wind > @cut_out() { return 0 }
   above = max(@points.partition_point(point => point.wind < wind), 1)
   low = @points[above - 1]
   high = @points[above]
+  spec width = high.wind.units - low.wind.units
+  spec part = wind.units - low.wind.units
+  prove width >= 1 and 0 <= part <= width
+  prove (high.power.units - low.power.units) * part <= Int.max_value() * part
+  prove (high.power.units - low.power.units) * part >= -Int.max_value() * part
   rise = (high.power.units - low.power.units).mul_div(
     wind.units - low.wind.units,
     high.wind.units - low.wind.units,
