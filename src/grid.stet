@@ -16,10 +16,26 @@ fn Axis.covering(low: Measure, high: Measure, step: Step) -> Axis {
 }
 
 // Edge 0 is the bottom of the first band, and edge `bands` is the top of the last.
-pub fn Axis.edge(self, index: Int) -> Measure { @step * (@first + index) }
+pub fn Axis.edge(self, index: Int) -> Measure {
+  claim result.units == @edge_units(index)
+
+  @step * (@first + index)
+}
+
+pub spec fn Axis.edge_units(self, index: Int) -> Int { @step.units * (@first + index) }
+
+pub spec fn Axis.has(self, band: Int, value: Measure) -> Bool {
+  @edge_units(band) <= value.units < @edge_units(band + 1)
+}
+
+spec fn Axis.reaches(self, value: Measure) -> Bool {
+  @edge_units(0) <= value.units < @edge_units(@bands)
+}
 
 fn Axis.band_of(self, value: Measure) -> Int {
-  claim @step.units * (@first + result) <= value.units < @step.units * (@first + result + 1)
+  // A value lies between the edges of this band, and of no other.
+  claim @has(result, value)
+  claim every band: Int { @has(band, value) == (band == result) }
 
   value.units.floor_div(@step.units) - @first
 }
@@ -58,9 +74,35 @@ pub type Grid {
 
 pub spec fn Grid.passes(self) -> Int { @columns.sum(column => column.sum(cell => cell.passes)) }
 
+// The weather that one cell stands for.
+pub spec data Bin { winds: Axis, column: Int, temperatures: Axis, row: Int }
+
+pub spec fn Bin.has(self, conditions: Conditions) -> Bool {
+  opaque
+  @winds.has(@column, conditions.wind) and @temperatures.has(@row, conditions.temperature)
+}
+
+pub spec fn Grid.bin(self, column: Int, row: Int) -> Bin {
+  Bin { winds: @winds, column, temperatures: @temperatures, row }
+}
+
+spec fn Grid.has_room_for(self, conditions: Conditions) -> Bool {
+  @winds.reaches(conditions.wind) and @temperatures.reaches(conditions.temperature)
+}
+
 // Returns the smallest empty grid that starts at calm and has a cell for all these conditions.
 pub fn Grid.covering(seen: [Conditions], steps: Steps) -> Grid? {
   claim if result is some(grid) { grid.passes() == 0 }
+  claim (result is none) == seen.is_empty()
+  claim if result is some(grid) {
+    every cells in grid.columns {
+      every cell in cells { cell == (Cell {}) }
+    }
+  }
+
+  claim if result is some(grid) {
+    every conditions in seen { grid.has_room_for(conditions) }
+  }
 
   windiest = try seen.max_by(each => each.wind)
   coldest = try seen.min_by(each => each.temperature)
@@ -80,9 +122,26 @@ pub fn Cell.add(edit self, more: Cell) {
   @energy += more.energy
 }
 
+spec fn Cell.is_sum_of(self, one: Cell, other: Cell) -> Bool {
+  @passes == one.passes + other.passes
+    and @listening_micros == one.listening_micros + other.listening_micros
+    and @energy == one.energy + other.energy
+}
+
 // The conditions have to be on the grid.
 pub fn Grid.add(edit self, conditions: Conditions, more: Cell) {
   claim @passes() == (old self).passes() + more.passes
+  claim @winds == old @winds and @temperatures == old @temperatures
+
+  // It all goes in the cell for these conditions, and no other cell changes.
+  claim every column, cells in @columns {
+    every row, cell in cells {
+      cell.is_sum_of(
+        (old @columns)[column][row],
+        if @bin(column, row).has(conditions) { more } else { Cell {} },
+      )
+    }
+  }
 
   @columns[@winds.band_of(conditions.wind)][@temperatures.band_of(conditions.temperature)].add(more)
 }
