@@ -101,6 +101,10 @@ pub fn Timeline.new(readings: [Reading], interval: Interval) -> Timeline {
   Timeline { periods }
 }
 
+pub spec fn Timeline.knows(self, time: Moment) -> Bool {
+  any period in @periods { period.span.has(time) }
+}
+
 pub fn Timeline.at(self, time: Moment) -> Conditions? {
   claim every period in @periods {
     if period.span.has(time) { result == period.conditions }
