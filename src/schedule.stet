@@ -7,6 +7,11 @@ pub fn Span.has(self, time: Moment) -> Bool { @start <= time < @end }
 
 pub fn Span.length(self) -> Duration { @end - @start }
 
+// The number of microseconds that are in both spans.
+pub spec fn Span.overlap(self, other: Span) -> Int {
+  max(min(@end, other.end).micros() - max(@start, other.start).micros(), 0)
+}
+
 spec fn are_apart(spans: [Span]) -> Bool {
   every later in 0..spans.size {
     every earlier in 0..later { spans[earlier].end < spans[later].start }

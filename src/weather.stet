@@ -118,8 +118,24 @@ pub fn Timeline.at(self, time: Moment) -> Conditions? {
   if period.span.has(time) { period.conditions } else { none }
 }
 
+pub spec fn Period.micros(self) -> Int { @span.end.micros() - @span.start.micros() }
+
+// Whether each part is what the span has of one period, from `first` on, and it has no more.
+spec fn are_parts(parts: [Period], span: Span, periods: [Period], first: Int) -> Bool {
+  0 <= first
+    and first + parts.size <= periods.size
+    and (every period in periods[..first] { period.span.overlap(span) == 0 })
+    and (every period in periods[first + parts.size..] { period.span.overlap(span) == 0 })
+    and every at, part in parts {
+      part.conditions == periods[first + at].conditions
+        and part.micros() == periods[first + at].span.overlap(span)
+    }
+}
+
 // Returns the parts of the span for which the weather is known.
 pub fn Timeline.during(self, span: Span) -> List<Period> {
+  claim any first: Size { are_parts(result, span, @periods, first) }
+
   first = @periods.partition_point(period => period.span.end <= span.start)
   var parts = List<Period>()
   for period in @periods[first..] {
@@ -129,4 +145,52 @@ pub fn Timeline.during(self, span: Span) -> List<Period> {
   }
 
   parts
+}
+
+// Adds up a rate that depends on the weather, over each microsecond of the spans that has weather.
+pub spec fn Timeline.integral(self, spans: [Span], rate: fn(Conditions) -> Int) -> Int {
+  spans.sum(span => @periods.sum(period => rate(period.conditions) * period.span.overlap(span)))
+}
+
+// The same, over whole periods.
+pub spec fn amount_in(periods: [Period], rate: fn(Conditions) -> Int) -> Int {
+  periods.sum(period => rate(period.conditions) * period.micros())
+}
+
+// Cutting spans into parts neither loses time nor counts any twice.
+pub proof fn parts_add_up(timeline: Timeline, spans: [Span], rate: fn(Conditions) -> Int) {
+  require every span in spans { timeline.during(span) returns _ }
+  claim amount_in(spans.flat_map(span => timeline.during(span)), rate)
+    == timeline.integral(spans, rate)
+
+  if spans.last() is some(last) {
+    parts_add_up(timeline, spans[..spans.size - 1], rate)
+    parts = timeline.during(last)
+    prove every first: Size {
+      if are_parts(parts, last, timeline.periods, first) {
+        amount_in(parts, rate)
+          == timeline.periods.sum(period => rate(period.conditions) * period.span.overlap(last))
+      }
+    } by {
+      one_span_adds_up(parts, last, timeline.periods, first, rate)
+    }
+  }
+}
+
+proof fn one_span_adds_up(
+  parts: [Period],
+  span: Span,
+  periods: [Period],
+  first: Int,
+  rate: fn(Conditions) -> Int,
+) {
+  require are_parts(parts, span, periods, first)
+  claim amount_in(parts, rate)
+    == periods.sum(period => rate(period.conditions) * period.span.overlap(span))
+
+  if periods.size > first + parts.size {
+    one_span_adds_up(parts, span, periods[..periods.size - 1], first, rate)
+  } else if parts.size > 0 {
+    one_span_adds_up(parts[..parts.size - 1], span, periods[..periods.size - 1], first, rate)
+  }
 }
