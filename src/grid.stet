@@ -74,16 +74,49 @@ pub type Grid {
 
 pub spec fn Grid.passes(self) -> Int { @columns.sum(column => column.sum(cell => cell.passes)) }
 
-// The weather that one cell stands for.
-pub spec data Bin { winds: Axis, column: Int, temperatures: Axis, row: Int }
+pub spec fn Grid.listening_micros(self) -> Int {
+  @columns.sum(column => column.sum(cell => cell.listening_micros))
+}
+
+pub spec fn Grid.energy(self) -> Int { @columns.sum(column => column.sum(cell => cell.energy)) }
+
+// The weather that one cell stands for, or all weather.
+pub spec type Bin = cell(winds: Axis, column: Int, temperatures: Axis, row: Int) | any_weather
 
 pub spec fn Bin.has(self, conditions: Conditions) -> Bool {
   opaque
-  @winds.has(@column, conditions.wind) and @temperatures.has(@row, conditions.temperature)
+  :cell(winds, column, temperatures, row) = self else return true
+  winds.has(column, conditions.wind) and temperatures.has(row, conditions.temperature)
+}
+
+// Counts an amount only if its weather belongs to this bin.
+pub spec fn Bin.only(self, conditions: Conditions, amount: Int) -> Int {
+  if @has(conditions) { amount } else { 0 }
 }
 
 pub spec fn Grid.bin(self, column: Int, row: Int) -> Bin {
-  Bin { winds: @winds, column, temperatures: @temperatures, row }
+  :cell(@winds, column, @temperatures, row)
+}
+
+// These three say that each cell has the amount for its own weather, and that together they have
+// the amount for all weather.
+pub spec fn Grid.has_passes(self, amount: fn(Bin) -> Int) -> Bool {
+  @passes() == amount(:any_weather) and @every_cell((cell, bin) => cell.passes == amount(bin))
+}
+
+pub spec fn Grid.has_listening(self, amount: fn(Bin) -> Int) -> Bool {
+  @listening_micros() == amount(:any_weather)
+    and @every_cell((cell, bin) => cell.listening_micros == amount(bin))
+}
+
+pub spec fn Grid.has_energy(self, amount: fn(Bin) -> Int) -> Bool {
+  @energy() == amount(:any_weather) and @every_cell((cell, bin) => cell.energy == amount(bin))
+}
+
+pub spec fn Grid.every_cell(self, holds: fn(Cell, Bin) -> Bool) -> Bool {
+  every column, cells in @columns {
+    every row, cell in cells { holds(cell, @bin(column, row)) }
+  }
 }
 
 spec fn Grid.has_room_for(self, conditions: Conditions) -> Bool {
@@ -92,7 +125,10 @@ spec fn Grid.has_room_for(self, conditions: Conditions) -> Bool {
 
 // Returns the smallest empty grid that starts at calm and has a cell for all these conditions.
 pub fn Grid.covering(seen: [Conditions], steps: Steps) -> Grid? {
-  claim if result is some(grid) { grid.passes() == 0 }
+  claim if result is some(grid) {
+    grid.passes() == 0 and grid.listening_micros() == 0 and grid.energy() == 0
+  }
+
   claim (result is none) == seen.is_empty()
   claim if result is some(grid) {
     every cells in grid.columns {
@@ -128,26 +164,33 @@ spec fn Cell.is_sum_of(self, one: Cell, other: Cell) -> Bool {
     and @energy == one.energy + other.energy
 }
 
+pub spec fn Grid.has_gained(self, before: Grid, gain: fn(Bin) -> Cell) -> Bool {
+  @winds == before.winds
+    and @temperatures == before.temperatures
+    and @passes() == before.passes() + gain(:any_weather).passes
+    and @listening_micros() == before.listening_micros() + gain(:any_weather).listening_micros
+    and @energy() == before.energy() + gain(:any_weather).energy
+    and every column, cells in @columns {
+      every row, cell in cells {
+        cell.is_sum_of(before.columns[column][row], gain(@bin(column, row)))
+      }
+    }
+}
+
 // The conditions have to be on the grid.
 pub fn Grid.add(edit self, conditions: Conditions, more: Cell) {
   claim @passes() == (old self).passes() + more.passes
-  claim @winds == old @winds and @temperatures == old @temperatures
 
   // It all goes in the cell for these conditions, and no other cell changes.
-  claim every column, cells in @columns {
-    every row, cell in cells {
-      cell.is_sum_of(
-        (old @columns)[column][row],
-        if @bin(column, row).has(conditions) { more } else { Cell {} },
-      )
-    }
-  }
+  claim @has_gained(old self, bin => if bin.has(conditions) { more } else { Cell {} })
 
   @columns[@winds.band_of(conditions.wind)][@temperatures.band_of(conditions.temperature)].add(more)
 }
 
 pub fn Grid.total(self) -> Cell {
   claim result.passes == @passes()
+  claim result.listening_micros == @listening_micros()
+  claim result.energy == @energy()
 
   var total = Cell {}
   for column in @columns {

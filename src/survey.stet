@@ -3,7 +3,7 @@ import ./grid { Bin, Cell, Grid, Steps }
 import ./passes
 import ./power
 import ./schedule { Schedule, Span, covers }
-import ./weather { Period, Timeline }
+import ./weather { Period, Timeline, amount_in, parts_add_up }
 
 pub data Detector { name: Text, passes: List<Moment>, running: Schedule }
 
@@ -73,18 +73,27 @@ spec fn Detector.passes_without_weather(self, timeline: Timeline) -> Int {
   @passes.count(pass => covers(@running.spans, pass) and not timeline.knows(pass))
 }
 
+// The microseconds for which the detector ran in the bin's weather.
+spec fn Detector.micros_in(self, bin: Bin, timeline: Timeline) -> Int {
+  timeline.integral(@running.spans, seen => bin.only(seen, 1))
+}
+
+// What the turbine makes at these times, in the bin's weather.
+spec fn Survey.energy_in(self, bin: Bin, times: Schedule) -> Int {
+  @weather.integral(times.spans, seen => bin.only(seen, @turbine.watts(seen.wind)))
+}
+
 // Returns none if no detector ran while the weather was known.
 pub fn Survey.tally(self, steps: Steps) -> Tally? {
   // Each pass is counted once, in a cell or as unmatched.
   claim if result is some(tally) { tally.counted() == @detectors.sum(each => each.passes.size) }
 
-  // Each pass is in the cell of its own weather.
+  // Each pass, hour and kWh is in the cell of its own weather, and the cells add up to the whole.
   claim if result is some(tally) {
-    every column, cells in tally.grid.columns {
-      every row, cell in cells {
-        cell.passes == @detectors.sum(each => each.passes_in(tally.grid.bin(column, row), @weather))
-      }
-    }
+    times = @monitored_times()
+    tally.grid.has_passes(bin => @detectors.sum(each => each.passes_in(bin, @weather)))
+      and tally.grid.has_listening(bin => @detectors.sum(each => each.micros_in(bin, @weather)))
+      and tally.grid.has_energy(bin => @energy_in(bin, times))
   }
 
   // A pass is only left out for the reason that's reported.
@@ -93,24 +102,30 @@ pub fn Survey.tally(self, steps: Steps) -> Tally? {
       and tally.no_weather == @detectors.sum(each => each.passes_without_weather(@weather))
   }
 
-  var tally = Tally { grid: try @effort(steps) }
-  spec effort = tally.grid
+  times = @monitored_times()
+  var tally = Tally { grid: try @effort(times, steps) }
   for done, detector in @detectors {
     invariant tally.counted() == @detectors[..done].sum(each => each.passes.size)
-    invariant tally.grid.winds == effort.winds and tally.grid.temperatures == effort.temperatures
-    invariant every column, cells in tally.grid.columns {
-      every row, cell in cells {
-        cell.passes
-          == @detectors[..done].sum(each => each.passes_in(effort.bin(column, row), @weather))
-      }
-    }
-
+    invariant tally.grid.has_passes(
+      bin => @detectors[..done].sum(each => each.passes_in(bin, @weather))
+    )
+    invariant tally.grid.has_listening(bin => @detectors.sum(each => each.micros_in(bin, @weather)))
+    invariant tally.grid.has_energy(bin => @energy_in(bin, times))
     invariant tally.detector_off == @detectors[..done].sum(each => each.passes_while_off())
     invariant tally.no_weather
       == @detectors[..done].sum(each => each.passes_without_weather(@weather))
 
     spec before = tally
     for at, pass in detector.passes {
+      invariant tally.counted() == @detectors[..done].sum(each => each.passes.size) + at
+      invariant tally.grid.has_passes(
+        bin => @detectors[..done].sum(each => each.passes_in(bin, @weather))
+          + detector.passes[..at].count(each => listens_in(bin, each, detector.running, @weather))
+      )
+      invariant tally.grid.has_listening(
+        bin => @detectors.sum(each => each.micros_in(bin, @weather))
+      )
+      invariant tally.grid.has_energy(bin => @energy_in(bin, times))
       invariant tally.detector_off
         == before.detector_off
           + detector.passes[..at].count(each => not covers(detector.running.spans, each))
@@ -118,17 +133,6 @@ pub fn Survey.tally(self, steps: Steps) -> Tally? {
         == before.no_weather + detector.passes[..at].count(
           each => covers(detector.running.spans, each) and not @weather.knows(each)
         )
-      invariant tally.counted() == @detectors[..done].sum(each => each.passes.size) + at
-      invariant tally.grid.winds == effort.winds and tally.grid.temperatures == effort.temperatures
-      invariant every column, cells in tally.grid.columns {
-        every row, cell in cells {
-          cell.passes
-            == @detectors[..done].sum(each => each.passes_in(effort.bin(column, row), @weather))
-              + detector.passes[..at].count(
-                each => listens_in(effort.bin(column, row), each, detector.running, @weather)
-              )
-        }
-      }
 
       tally.count(pass, detector.running, @weather)
     }
@@ -142,18 +146,14 @@ fn Tally.count(edit self, pass: Moment, running: Schedule, timeline: Timeline) {
   claim @grid.passes()
     == (old self).grid.passes()
       + if running.has(pass) and timeline.at(pass) is not none { 1 } else { 0 }
+  claim @grid.has_gained(old @grid, bin => Cell {
+    passes: if listens_in(bin, pass, running, timeline) { 1 } else { 0 },
+  })
+
   claim @detector_off == old @detector_off + if covers(running.spans, pass) { 0 } else { 1 }
   claim @no_weather
     == old @no_weather
       + if covers(running.spans, pass) and not timeline.knows(pass) { 1 } else { 0 }
-  claim @grid.winds == old @grid.winds and @grid.temperatures == old @grid.temperatures
-  claim every column, cells in @grid.columns {
-    every row, cell in cells {
-      cell.passes
-        == (old @grid).columns[column][row].passes
-          + if listens_in(@grid.bin(column, row), pass, running, timeline) { 1 } else { 0 }
-    }
-  }
 
   if not running.has(pass) {
     @detector_off += 1
@@ -164,19 +164,46 @@ fn Tally.count(edit self, pass: Moment, running: Schedule, timeline: Timeline) {
   }
 }
 
+spec fn micros_of(periods: [Period], bin: Bin) -> Int {
+  amount_in(periods, seen => bin.only(seen, 1))
+}
+
+spec fn Survey.energy_of(self, periods: [Period], bin: Bin) -> Int {
+  amount_in(periods, seen => bin.only(seen, @turbine.watts(seen.wind)))
+}
+
 // Returns a grid that has the listening time and the energy, but no passes yet.
-fn Survey.effort(self, steps: Steps) -> Grid? {
-  claim if result is some(totals) { totals.passes() == 0 }
+fn Survey.effort(self, times: Schedule, steps: Steps) -> Grid? {
+  claim if result is some(totals) {
+    totals.has_passes(_ => 0)
+      and totals.has_listening(bin => @detectors.sum(each => each.micros_in(bin, @weather)))
+      and totals.has_energy(bin => @energy_in(bin, times))
+  }
 
   // Two detectors listen for twice as long as one, but the turbine only makes its energy once.
-  monitored = @monitored_weather()
+  monitored = @weather_during(times)
   var totals = try Grid.covering(monitored.map(period => period.conditions), steps)
-  for period in monitored {
+  for at, period in monitored {
+    invariant totals.has_passes(_ => 0) and totals.has_listening(_ => 0)
+    invariant totals.has_energy(bin => @energy_of(monitored[..at], bin))
+
     totals.add(period.conditions, Cell { energy: @turbine.energy(period) })
   }
 
-  for detector in @detectors {
-    for period in @weather_during(detector.running) {
+  for done, detector in @detectors {
+    invariant totals.has_passes(_ => 0) and totals.has_energy(bin => @energy_of(monitored, bin))
+    invariant totals.has_listening(
+      bin => @detectors[..done].sum(each => each.micros_in(bin, @weather))
+    )
+
+    listened = @weather_during(detector.running)
+    for at, period in listened {
+      invariant totals.has_passes(_ => 0) and totals.has_energy(bin => @energy_of(monitored, bin))
+      invariant totals.has_listening(
+        bin => @detectors[..done].sum(each => each.micros_in(bin, @weather))
+          + micros_of(listened[..at], bin)
+      )
+
       totals.add(period.conditions, Cell { listening_micros: period.span.length().micros() })
     }
   }
@@ -184,11 +211,27 @@ fn Survey.effort(self, steps: Steps) -> Grid? {
   totals
 }
 
-// Returns the weather while at least one detector was running.
-pub fn Survey.monitored_weather(self) -> List<Period> {
-  @weather_during(Schedule(@detectors.flat_map(each => each.running.spans)))
+fn Survey.monitored_times(self) -> Schedule {
+  claim every time: Moment {
+    covers(result.spans, time) == any each in @detectors { covers(each.running.spans, time) }
+  }
+
+  Schedule(@detectors.flat_map(each => each.running.spans))
 }
 
+// Returns the weather while at least one detector was running.
+pub fn Survey.monitored_weather(self) -> List<Period> { @weather_during(@monitored_times()) }
+
 fn Survey.weather_during(self, running: Schedule) -> List<Period> {
+  claim every bin: Bin {
+    micros_of(result, bin) == @weather.integral(running.spans, seen => bin.only(seen, 1))
+  } by {
+    parts_add_up(@weather, running.spans, seen => bin.only(seen, 1))
+  }
+
+  claim every bin: Bin { @energy_of(result, bin) == @energy_in(bin, running) } by {
+    parts_add_up(@weather, running.spans, seen => bin.only(seen, @turbine.watts(seen.wind)))
+  }
+
   running.spans.flat_map(span => @weather.during(span))
 }
