@@ -1,4 +1,6 @@
 // Matches passes, listening time and energy to the weather.
+part proofs/survey
+
 import ./grid { Bin, Cell, Grid, Steps }
 import ./passes
 import ./power
@@ -83,8 +85,18 @@ spec fn Survey.energy_in(self, bin: Bin, times: Schedule) -> Int {
   @weather.integral(times.spans, seen => bin.only(seen, @turbine.watts(seen.wind)))
 }
 
+spec fn ever_listens_in(bin: Bin, running: Schedule, timeline: Timeline) -> Bool {
+  any time: Moment { listens_in(bin, time, running, timeline) }
+}
+
+spec fn Survey.has_monitored(self, bin: Bin) -> Bool {
+  any each in @detectors { ever_listens_in(bin, each.running, @weather) }
+}
+
 // Returns none if no detector ran while the weather was known.
 pub fn Survey.tally(self, steps: Steps) -> Tally? {
+  claim if @has_monitored(:any_weather) { result is not none }
+
   // Each pass is counted once, in a cell or as unmatched.
   claim if result is some(tally) { tally.counted() == @detectors.sum(each => each.passes.size) }
 
@@ -94,6 +106,19 @@ pub fn Survey.tally(self, steps: Steps) -> Tally? {
     tally.grid.has_passes(bin => @detectors.sum(each => each.passes_in(bin, @weather)))
       and tally.grid.has_listening(bin => @detectors.sum(each => each.micros_in(bin, @weather)))
       and tally.grid.has_energy(bin => @energy_in(bin, times))
+  }
+
+  // A cell has no listening time only if no detector ever ran in its weather. So a cell with bats
+  // is never taken for one that wasn't monitored.
+  claim if result is some(tally) {
+    tally.grid.every_cell(
+      (cell, bin) => cell.listening_micros >= 0
+        and (cell.listening_micros > 0) == @has_monitored(bin)
+    )
+  }
+
+  claim if result is some(tally) {
+    tally.grid.every_cell((cell, _) => cell.passes == 0 or cell.listening_micros > 0)
   }
 
   // A pass is only left out for the reason that's reported.
@@ -138,6 +163,7 @@ pub fn Survey.tally(self, steps: Steps) -> Tally? {
     }
   }
 
+  prove every bin: Bin { @has_consistent_totals(bin) } by { monitoring_takes_time(self, bin) }
   tally
 }
 
@@ -174,6 +200,7 @@ spec fn Survey.energy_of(self, periods: [Period], bin: Bin) -> Int {
 
 // Returns a grid that has the listening time and the energy, but no passes yet.
 fn Survey.effort(self, times: Schedule, steps: Steps) -> Grid? {
+  claim if ever_listens_in(:any_weather, times, @weather) { result is not none }
   claim if result is some(totals) {
     totals.has_passes(_ => 0)
       and totals.has_listening(bin => @detectors.sum(each => each.micros_in(bin, @weather)))
@@ -182,6 +209,8 @@ fn Survey.effort(self, times: Schedule, steps: Steps) -> Grid? {
 
   // Two detectors listen for twice as long as one, but the turbine only makes its energy once.
   monitored = @weather_during(times)
+  proof listening_takes_time(:any_weather, times, @weather)
+  prove if ever_listens_in(:any_weather, times, @weather) { micros_of(monitored, :any_weather) > 0 }
   var totals = try Grid.covering(monitored.map(period => period.conditions), steps)
   for at, period in monitored {
     invariant totals.has_passes(_ => 0) and totals.has_listening(_ => 0)
