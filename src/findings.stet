@@ -8,6 +8,13 @@ import ./weather
 pub data Findings { tally: Tally, total: Cell, target: Target, chosen: Plan }
 
 pub fn Findings.new(take tally: Tally, target: Target) -> Findings {
+  // What's reported comes from this tally and this target.
+  claim result.tally == old tally and result.target == target
+  claim result.total.passes == result.tally.grid.passes()
+  claim result.total.listening_micros == result.tally.grid.listening_micros()
+  claim result.total.energy == result.tally.grid.energy()
+  claim result.chosen.is_cheapest_for(target, result.tally.grid)
+
   Findings {
     total: tally.grid.total(),
     target,

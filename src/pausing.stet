@@ -1,6 +1,7 @@
 // Tests every pair of limits on the grid, and chooses the cheapest that meets the target.
 import ./grid { Cell, Grid }
 import ./power { Energy }
+import ./weather { Conditions }
 
 pub type Percent = Decimal(1)
 pub type Target = Percent where 0 < it <= 100, "must be above 0 and at most 100"
@@ -13,6 +14,22 @@ pub data Plan { limits: Limits, covered: Size, lost: Energy }
 
 spec fn Limits.are_on(self, totals: Grid) -> Bool {
   @wind_edge <= totals.winds.bands and @temperature_edge <= totals.temperatures.bands
+}
+
+// The cells that limits pause have just the weather that their two edges describe.
+pub proof fn limits_match_their_cells(
+  limits: Limits,
+  totals: Grid,
+  column: Size,
+  row: Size,
+  seen: Conditions,
+) {
+  require totals.bin(column, row).has(seen)
+  claim if totals.winds.edge(limits.wind_edge) returns wind
+      and totals.temperatures.edge(limits.temperature_edge) returns temperature {
+    (column < limits.wind_edge and row >= limits.temperature_edge)
+      == (seen.wind < wind and seen.temperature >= temperature)
+  }
 }
 
 spec fn Limits.passes_covered(self, totals: Grid) -> Int {
@@ -46,6 +63,13 @@ spec fn Plan.beats(self, other: Plan) -> Bool {
 
 fn Plan.rank(self) -> (Energy, Int, Int, Int) {
   (@lost, -@covered, @limits.wind_edge, -@limits.temperature_edge)
+}
+
+// The spec's whole promise about the chosen limits.
+pub spec fn Plan.is_cheapest_for(self, target: Target, totals: Grid) -> Bool {
+  @is_true_of(totals) and @limits.meet(target, totals) and every other: Limits {
+    if other.are_on(totals) and other.meet(target, totals) { @lost <= other.energy_lost(totals) }
+  }
 }
 
 pub fn cheapest(totals: Grid, target: Target) -> Plan {
