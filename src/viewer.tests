@@ -1,0 +1,149 @@
+// Reads an SVG as a person would: by what's painted where, and by the words beside it. It knows
+// none of the drawing code's colors, ids or positions.
+import ./drawing { Frame }
+
+// An opening tag, with the text that follows it.
+pub data Element { name: Text, attributes: Map<Text, Text>, text: Text }
+
+fn Element.new(source: Str) -> Element? {
+  (tag, text) = source.cut('>')
+  if tag.starts_with("/") { return none }
+  (name, rest) = tag.cut(' ')
+  pieces = (rest else "").split('\'').list()
+  var attributes = Map<Text, Text>()
+  for at in 1..pieces.size by 2 {
+    attributes[pieces[at - 1].trim().trim_suffix("=")] = pieces[at]
+  }
+
+  Element { name, attributes, text: (try text).replace("&lt;", "<").replace("&gt;", ">") }
+}
+
+pub fn Element.has(self, name: Str, value: Str) -> Bool { @attributes.get(name) == value }
+
+pub fn Element.number(self, name: Str) -> F64 {
+  number_in(@attributes.get(name) else panic("the attribute is missing"))
+}
+
+pub fn number_in(text: Str) -> F64 {
+  text.replace(",", "").trim_prefix(">").trim_suffix("%").to_float() else panic("not a number")
+}
+
+pub fn Element.frame(self) -> Frame {
+  Frame {
+    left: @number("x"),
+    top: @number("y"),
+    width: @number("width"),
+    height: @number("height"),
+  }
+}
+
+// Positions are written to a hundredth of a pixel.
+pub fn is_near(one: F64, other: F64) -> Bool { (one - other).abs() < 0.05 }
+
+pub fn is_inside(x: F64, y: F64, frame: Frame) -> Bool {
+  frame.left <= x <= frame.left + frame.width and frame.top <= y <= frame.top + frame.height
+}
+
+pub data Page { elements: List<Element>, paint: List<(Frame, Text)> }
+
+pub fn Page.new(svg: Str) -> Page {
+  elements = svg.split('<').filter_map(source => Element.new(source))
+  var paint = List<(Frame, Text)>()
+  for element in elements {
+    fill = element.attributes.get("fill") else continue
+    if element.name == "rect" and element.attributes.has("x") and fill != "none" {
+      paint.push((element.frame(), fill))
+    }
+  }
+
+  Page { elements, paint }
+}
+
+pub fn Page.all(self, name: Str) -> List<Element> { @elements.filter(each => each.name == name) }
+
+pub fn Page.label(self, words: Str) -> Element {
+  @elements.first_where(each => each.name == "text" and each.text == words)
+    else panic("the label is missing")
+}
+
+pub fn Page.labels_in(self, frame: Frame) -> List<Element> {
+  @elements.filter(
+    each => each.name == "text" and is_inside(each.number("x"), each.number("y"), frame)
+  )
+}
+
+pub fn Page.has_dot_in(self, frame: Frame) -> Bool {
+  @elements.any(
+    each => each.name == "circle" and is_inside(each.number("cx"), each.number("cy"), frame)
+  )
+}
+
+// Returns the fill of the topmost rectangle at a point.
+pub fn Page.fill_at(self, x: F64, y: F64) -> Text? {
+  (try @paint.last_where(((frame, _)) => is_inside(x, y, frame))).1
+}
+
+pub fn Page.fill_of(self, frame: Frame) -> Text? {
+  @fill_at(frame.left + frame.width / 2, frame.top + frame.height / 2)
+}
+
+// Returns the topmost rectangle that's just left of a caption in the legend.
+pub fn Page.swatch(self, words: Str) -> Element {
+  caption = @label(words)
+  (x, y) = (caption.number("x") - 15, caption.number("y") - 4)
+  @elements.last_where(
+    each => each.name == "rect" and each.attributes.has("x") and is_inside(x, y, each.frame())
+  ) else panic("the caption has no swatch")
+}
+
+// One axis of a chart. Each tick is a value and the pixel that it's marked at.
+pub data Ruler { name: Text, ticks: List<(F64, F64)> }
+
+pub fn Ruler.pixel(self, value: F64) -> F64 {
+  (low, start) = @ticks[0]
+  (high, end) = @ticks[@ticks.size - 1]
+  start + (end - start) * (value - low) / (high - low)
+}
+
+pub fn Ruler.is_even(self) -> Bool {
+  @ticks.all(((value, pixel)) => is_near(@pixel(value), pixel))
+}
+
+pub data Chart { frame: Frame, across: Ruler, up: Ruler }
+
+// Finds the chart below a heading, and reads its axes from their tick marks.
+pub fn Page.chart(self, heading: Str) -> Chart {
+  title = @label(heading)
+  (x, y) = (title.number("x") + 1, title.number("y") + 20)
+  border = @all("rect")
+      .filter(each => each.has("fill", "none") and is_inside(x, y, each.frame()))
+      .max_by(each => each.number("width") * each.number("height"))
+    else panic("the chart has no border")
+  frame = border.frame()
+  bottom = frame.top + frame.height
+  var across = List<(F64, F64)>(), up = List<(F64, F64)>()
+  for at, mark in @elements {
+    if mark.name != "line" or not is_inside(mark.number("x2"), mark.number("y1"), frame) {
+      continue
+    }
+
+    label = @elements[at + 1]
+    if mark.number("y2") > bottom {
+      expect is_near(label.number("x"), mark.number("x1"))
+      across.push((number_in(label.text), mark.number("x1")))
+    } else if mark.number("x1") < frame.left {
+      expect (label.number("y") - mark.number("y1")).abs() < 5
+      up.push((number_in(label.text), mark.number("y1")))
+    }
+  }
+
+  // The upright name is turned by a right angle, so its x and y are swapped.
+  below = @labels_in(Frame { ..frame, top: bottom + 30, height: 20 })
+  beside =
+    @labels_in(Frame { left: -bottom, top: frame.left - 60, width: frame.height, height: 30 })
+  Chart {
+    frame,
+    across: Ruler { name: below[0].text, ticks: across },
+    up: Ruler { name: beside[0].text, ticks: up },
+  }
+}
