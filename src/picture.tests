@@ -2,7 +2,7 @@ import ./drawing { Frame }
 import ./grid { Cell, Grid, Steps }
 import ./pausing { Target }
 import ./survey { Tally }
-import ./viewer { Chart, Page, is_near }
+import ./viewer { Chart, Page, is_near, number_in }
 import ./weather { Conditions, Measure }
 
 data Entry { conditions: Conditions, passes: u32, listening_micros: u64, energy: u64 }
@@ -115,4 +115,84 @@ test "read against the axes, the outline shows the chosen limits" (sample: Sampl
       "Pause when wind is below {F64(wind)} m/s and temperature is at least {F64(temperature)} °C."
     expect page.all("text").any(each => each.text == advice)
   }
+}
+
+// Returns each shade in the legend, with the rate that's written below its left edge.
+fn legend_shades(page: Page) -> List<(F64, Text?)> {
+  darkest = page.swatch("Passes per hour").frame()
+  row = Frame { left: 0, top: darkest.bottom(), width: darkest.right(), height: 20 }
+  page.labels_in(row)
+    .map(each => (number_in(each.text), page.fill_at(each.number("x") + 1, darkest.top + 1)))
+}
+
+test "read against the axes and the legend, each cell shows its own activity" (sample: Sample) {
+  found = sample.findings()
+  page = Page(draw(found))
+  map = page.chart(map_heading)
+  never_monitored = page.fill_of(page.swatch("Never monitored").frame())
+  no_bats = page.fill_of(page.swatch("Monitored, no bats").frame())
+  shades = legend_shades(page)
+  expect shades[0].0 == 0 and shades.map(each => each.0).is_sorted()
+  expect Set.of(shades.map(each => each.1) + [never_monitored, no_bats, none]).size
+    == shades.size + 3
+
+  (winds, temperatures) = (found.tally.grid.winds, found.tally.grid.temperatures)
+  for column in 0..winds.bands {
+    for row in 0..temperatures.bands {
+      (calm, windy) = (winds.edge(column), winds.edge(column + 1))
+      (cold, warm) = (temperatures.edge(row), temperatures.edge(row + 1))
+      place = place_on(map, calm, windy, cold, warm)
+      own = sample.spells.filter(each => {
+        seen = each.conditions()
+        calm <= seen.wind < windy and cold <= seen.temperature < warm
+      })
+
+      if own.is_empty() {
+        expect page.fill_of(place) == never_monitored
+        continue
+      }
+
+      minutes = own.sum(each => Int(each.minutes))
+      rate = F64(60 * own.sum(each => Int(each.passes))) / F64(minutes)
+      shade = shades.last_where(each => each.0 <= rate) else panic("the first is from 0")
+      expect page.fill_of(place) == if rate == 0 { no_bats } else { shade.1 }
+      expect page.has_dot_in(place) == (minutes < 60)
+      expect page.labels_in(place).all(each => stands_for(each.text, rate))
+    }
+  }
+}
+
+// Whether a number is right to the places that it shows.
+fn stands_for(text: Str, value: F64) -> Bool {
+  if text == "<.1" { return 0 < value < 0.1 }
+  places = (text.cut('.').1 else "").size
+  (number_in(text) - value).abs() <= 0.501 / 10.0.powi(places)
+}
+
+const one_night = Sample {
+  spells: [Spell { wind: 3, temperature: 5, passes: 30, minutes: 120, kwh: 40 }],
+  wind: :medium,
+  temperature: :medium,
+  target: 90,
+}
+
+test "what was never monitored is filled with a pattern that has visible stripes" {
+  page = Page(draw(one_night.findings()))
+  fill = page.fill_of(page.swatch("Never monitored").frame()) else panic("it has no fill")
+  id = fill.trim_prefix("url(#").trim_suffix(")")
+  expect page.elements.filter(each => each.has("id", id)).map(each => each.name) == ["pattern"]
+
+  at = page.elements.find_where(each => each.has("id", id)) else panic("there's one")
+  (tile, stripe) = (page.elements[at], page.elements[at + 1])
+  expect tile.has("patternUnits", "userSpaceOnUse")
+  expect stripe.name == "line" and 0 < stripe.number("x1") < tile.number("width")
+  expect stripe.number("y2") - stripe.number("y1") == tile.number("height")
+  color = stripe.attributes.get("stroke") else panic("a line with no stroke isn't drawn")
+  expect color.starts_with("#") and color != "#fff" and color != "#ffffff"
+}
+
+test "the legend has a dot for brief cells, and a rate for each shade" {
+  page = Page(draw(one_night.findings()))
+  expect page.has_dot_in(page.swatch("Under 1 h of listening").frame())
+  expect legend_shades(page).map(each => each.0) == [0, 0.2, 0.5, 1, 2, 5, 10]
 }
