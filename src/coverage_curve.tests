@@ -1,5 +1,6 @@
 import ./grid { Cell, Grid, Steps }
 import ./survey { Tally }
+import ./viewer { Page }
 import ./weather { Conditions, Measure }
 
 // Takes the passes and the kilowatt-hours in each band of wind, from calm upward.
@@ -19,6 +20,14 @@ test "the curve steps up through the chosen plan" {
   expect svg.contains("<circle id='chosen' cx='960.00' cy='255.00'")
   expect svg.contains(">75% for 1 MWh<") and svg.contains(">Lost energy (MWh)<")
   expect svg.contains("dasharray='5 4'><line x1='870.00' y1='276.00'")
+}
+
+test "each point's tooltip has its own numbers and limits" {
+  expect Page(svg_of([(2, 10), (1, 1000)])).all("title").map(each => each.text) == [
+    "0% for 0 kWh: pause when wind is below 0 m/s and temperature is at least 13 °C",
+    "66.6% for 10 kWh: pause when wind is below 1 m/s and temperature is at least 12 °C",
+    "100% for 1.01 MWh: pause when wind is below 2 m/s and temperature is at least 12 °C",
+  ]
 }
 
 test "full coverage may cost nothing" {

@@ -196,3 +196,42 @@ test "the legend has a dot for brief cells, and a rate for each shade" {
   expect page.has_dot_in(page.swatch("Under 1 h of listening").frame())
   expect legend_shades(page).map(each => each.0) == [0, 0.2, 0.5, 1, 2, 5, 10]
 }
+
+const curve_heading = "Best coverage for the energy lost"
+
+test "read against the axes, the curve shows each plan's coverage and cost" (sample: Sample) {
+  found = sample.findings()
+  if found.total.passes == 0 { return }
+  page = Page(draw(found))
+  curve = page.chart(curve_heading)
+  expect curve.across.is_even() and curve.up.is_even() and curve.up.name == "Matched passes covered"
+
+  best = pausing.frontier(found.tally.grid)
+  marks = page.all("circle").filter(each => each.number("cx") >= curve.frame.left)
+  expect marks.size == best.size + 1 and marks[best.size].has("id", "chosen")
+  for at, plan in best + [found.chosen] {
+    (x, y) = (marks[at].number("cx"), marks[at].number("cy"))
+    expect is_near(x, curve.across.pixel(F64(plan.lost) / microjoules_in_unit(curve.across.name)))
+    expect is_near(y, curve.up.pixel(100 * F64(plan.covered) / F64(found.total.passes)))
+    expect viewer.is_inside(x, y, curve.frame)
+  }
+
+  dashed = page.elements.find_where(each => each.attributes.has("stroke-dasharray"))
+    else panic("there's no target line")
+  expect is_near(page.elements[dashed + 1].number("y1"), curve.up.pixel(F64(sample.target)))
+  expect page.labels_in(curve.frame).any(each => each.text == "Target {F64(sample.target)}%")
+}
+
+fn microjoules_in_unit(axis_name: Str) -> F64 {
+  match axis_name {
+    "Lost energy (kWh)" => 3.6e12
+    "Lost energy (MWh)" => 3.6e15
+    else => panic("the axis has no unit of energy")
+  }
+}
+
+test "the picture shows each line of the summary" {
+  found = one_night.findings()
+  shown = Page(draw(found)).all("text").map(each => each.text)
+  expect found.summary().lines().count(line => shown.has(line)) == 3
+}
