@@ -47,6 +47,30 @@ test "a logger's error code isn't taken for weather" {
     == "line 2: temperature must be from -90 to 60 °C"
 }
 
+test "any weather in range reads back exactly" (seen: Conditions) {
+  expect conditions_of("{seen.wind},{seen.temperature}") == seen
+}
+
+test "the ranges of wind and temperature include their ends, and no more" {
+  expect conditions_of(each("0,-90", "120,60")) is not none
+  expect conditions_of(each("-0.001,0", "120.001,0", "0,-90.001", "0,60.001")) fails Invalid { .. }
+}
+
+test "each row goes to its own detector" (rows: List<(Bool, u16)>) {
+  var text = "end,time,detector,start\n"
+  for (is_upper, at) in rows {
+    text.add(
+      "{minute(Int(at) + 2)},{minute(Int(at) + 1)},{if is_upper { "A" } else { "a" }},{minute(at)}\n"
+    )
+  }
+
+  for (name, is_upper) in [("A", true), ("a", false)] {
+    own = rows.filter(row => row.0 == is_upper).map(row => Int(row.1))
+    expect (clicks(text).get(name) else []) == own.map(at => minute(at + 1))
+    expect (runs(text).get(name) else []) == own.map(at => minutes(at, at + 2))
+  }
+}
+
 test "rows that contradict each other are named" {
   expect complaint(() => conditions_of("3,12\n1970-01-01T01:00:00+01:00,4,12"))
     == "two readings for 1970-01-01T00:00:00Z disagree"

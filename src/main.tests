@@ -53,6 +53,31 @@ test "the options change the passes and the grid" with scenarios {
   })
 }
 
+test "the defaults are those in README.md" with scenarios {
+  with_survey(() => {
+    // One silence is as long as the gap, and the next is just longer.
+    write_file("c", "{clicks_csv}\nmast,2026-08-01T22:05:04Z\nmast,2026-08-01T22:05:05.001Z")
+    files = "--clicks c --runs r --weather w --power p"
+    defaults = "--target 90 --gap 1s --interval 10m --wind-step 0.5 --temperature-step 2"
+    ran = run_command(files)
+    expect ran.exit_code == 0 and ran == run_command("{files} {defaults}")
+  })
+}
+
+test "rows that are repeated or out of order change nothing" with scenarios {
+  with_survey(() => {
+    before = run_command(usual)
+    for name in ["c", "r", "w", "p"] {
+      text = read_file(name) else panic("it's one of the inputs")
+      lines = text.lines()
+      rows = lines[1..].reversed().join("\n")
+      write_file(name, "{lines[0]}\n{rows}\n{rows}\n")
+    }
+
+    expect before.exit_code == 0 and run_command(usual) == before
+  })
+}
+
 test "a detector that heard nothing still adds its hours" with scenarios {
   with_survey(() => {
     write_file("r", "{runs_csv}\nhedge,2026-08-01T22:00:00Z,2026-08-01T22:30:00Z")
@@ -83,6 +108,14 @@ test "a misspelled detector and a short power curve get warnings" with scenarios
   })
 }
 
+test "a power curve that reaches all the monitored wind gets no warning" with scenarios {
+  with_survey(() => {
+    write_file("p", "wind,power\n3,0\n6,200")
+    write_file("w", "{weather_csv}\n2026-08-02T12:00:00Z,20,15")
+    expect run_command(usual).stderr.starts_with("5 passes")
+  })
+}
+
 fn refusal(message: Str) -> CommandResult {
   CommandResult { exit_code: 1, stderr: "batmap: {message}\n" }
 }
@@ -98,7 +131,16 @@ test "input that can't be used is refused" with scenarios {
 }
 
 test "an option that's out of range is refused" with scenarios {
-  option = each("--target 0", "--target 100.1", "--wind-step 0", "--interval 0s", "--gap=-1s")
+  option = each(
+    "--target 0",
+    "--target 100.1",
+    "--wind-step 0",
+    "--interval 0s",
+    "--gap=-1s",
+    "--target 90.05",
+    "--wind-step 0.099",
+    "--temperature-step 100.001",
+  )
   with_survey(() => { expect run_command("{usual} {option}").exit_code == 2 })
 }
 
@@ -108,7 +150,10 @@ test "the picture is printed or saved, and never replaces an input" with scenari
     expect printed.starts_with("<svg ") and printed.ends_with("</svg>\n")
     expect run_command("{usual} -o map.svg").stdout == ""
     expect read_file("map.svg") == printed
-    expect run_command("{usual} -o ./w") == refusal("--out would overwrite w")
+    for input in ["c", "r", "w", "p"] {
+      expect run_command("{usual} -o ./{input}") == refusal("--out would overwrite {input}")
+    }
+
     expect read_file("w") == weather_csv
   })
 }
