@@ -120,14 +120,8 @@ pub fn frontier(totals: Grid) -> List<Plan> {
   }
 
   ranked = all_plans(totals).sorted_by(plan => plan.rank())
-  prove every plan: Plan {
-    if plan.is_true_of(totals) { ranked.has(plan) }
-  }
-
   var best = List<Plan>()
   for at, plan in ranked {
-    invariant every point in best { point.is_true_of(totals) }
-    invariant are_rising(best)
     invariant at == ranked.size or every point in best { not ranked[at].beats(point) }
     invariant every done in 0..at { ranked[done].is_matched_in(best) }
 

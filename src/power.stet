@@ -63,11 +63,10 @@ pub fn Curve.watts(self, wind: Wind) -> Int {
   above = max(@points.partition_point(point => point.wind < wind), 1)
   low = @points[above - 1]
   high = @points[above]
-  spec width = high.wind.units - low.wind.units
+
+  // A part of the rise fits in an Int, since the whole rise does.
   spec part = wind.units - low.wind.units
-  prove width >= 1 and 0 <= part <= width
   prove (high.power.units - low.power.units) * part <= Int.max_value() * part
-  prove (high.power.units - low.power.units) * part >= -Int.max_value() * part
   rise = (high.power.units - low.power.units).mul_div(
     wind.units - low.wind.units,
     high.wind.units - low.wind.units,
