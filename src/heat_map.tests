@@ -1,5 +1,6 @@
 import ./grid { Steps }
 import ./survey { Tally }
+import ./viewer { Page }
 import ./weather { Conditions, Temperature, Wind }
 
 fn heard(passes: Size, listening: Duration) -> Cell {
@@ -59,4 +60,9 @@ test "a rate that's on a threshold gets the darker shade" {
   passes = each(1..40)
   expect palette.threshold(4) == 20
   expect palette.fill(heard(passes, 3m * passes).activity()) == shades[4]
+}
+
+test "a rate is written in white on a dark cell, and in ink on a pale one" {
+  page = Page(svg_of([(0, 0, heard(100, 1h)), (1, 0, heard(1, 2h))]))
+  expect page.label("100").has("fill", "white") and page.label("0.5").has("fill", ink)
 }

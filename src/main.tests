@@ -87,6 +87,14 @@ test "a detector that heard nothing still adds its hours" with scenarios {
   })
 }
 
+test "a pause costs nothing if the wind never reached cut-in" with scenarios {
+  with_survey(() => {
+    write_file("p", "wind,power\n7,10\n13,1000")
+    expect run_command(usual).stderr.lines().last()
+      == "That covers 100% of matched passes (target 90%) and loses 0 kWh, 0% of the energy in the monitored time."
+  })
+}
+
 test "a survey with no bats has no limits" with scenarios {
   with_survey(() => {
     write_file("c", "detector,time\n")

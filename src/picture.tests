@@ -235,3 +235,22 @@ test "the picture shows each line of the summary" {
   shown = Page(draw(found)).all("text").map(each => each.text)
   expect found.summary().lines().count(line => shown.has(line)) == 3
 }
+
+test "the background is painted first, and nothing is placed off the page" (sample: Sample) {
+  page = Page(draw(sample.findings()))
+  root = page.elements[0]
+  whole = Frame { left: 0, top: 0, width: root.number("width"), height: root.number("height") }
+  expect root.has("viewBox", "0 0 {whole.width} {whole.height}")
+  expect root.has("xmlns", "http://www.w3.org/2000/svg")
+
+  drawn = page.elements.filter(each => each.name is not "svg" | "title" | "desc")
+  expect drawn[0].has("width", "100%") and drawn[0].has("fill", "white")
+  for rect in page.all("rect")[1..] {
+    frame = rect.frame()
+    expect viewer.is_inside(frame.left, frame.top, whole)
+    expect viewer.is_inside(frame.right(), frame.bottom(), whole)
+  }
+
+  // The two upright names are placed before they're turned.
+  expect page.labels_in(whole).size == page.all("text").size - 2
+}
