@@ -12,9 +12,12 @@
 4. No pair of limits on the grid meets the target for less lost energy.
 5. Conditions that were never monitored look different from conditions with no bats.
 6. The outline encloses exactly the cells in which the chosen limits pause the blades.
+7. Each pass, hour and kWh is in the cell of its own weather, and a cell with passes has listening time.
+8. The curve shows the most coverage that limits on the grid give for each cost, and goes through the chosen limits.
 
 ## Other rules
 - Clicks are grouped for each detector by itself, so a bat that two detectors hear makes two passes. Detector names are case-sensitive.
+- A detector with running times but no clicks heard no bats, and its hours count.
 - A pass is matched by its first click. It's unmatched if its own detector wasn't running then, or else if no reading covers that moment.
 - A run, a reading and a cell each include their start or lower edge, and not their end or upper edge.
 - A reading lasts until the next one or the end of `--interval`, whichever is first. A blank, `NA` or `NaN` value leaves a gap. Running time in a gap isn't listening time.

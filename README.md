@@ -38,12 +38,24 @@ It exits with 1 if a file can't be used, and with 2 for a wrong option. [NOTES.m
 
 ## How sure it is
 
-**Proved,** whenever there's a result:
+**Proved,** whenever there's a result. The proofs start from the rows as they were read, and stop at the numbers that are then worded and drawn.
+- Every detector that has clicks or runs is kept, once, with just its own clicks and runs.
 - A detector's passes start at exactly those clicks that follow a longer silence than the gap, and none is listed twice.
-- The passes in the cells and the unmatched ones add up to all the passes.
-- Merging a detector's running times keeps the same moments, and has none twice. No moment has two kinds of weather.
-- Given the cells' totals, the chosen limits cover at least the target share of matched passes, and no limits on the grid do so for less energy.
+- Merging a detector's running times keeps the same moments, and has none twice.
+- The weather at any moment is that of the latest reading. It's unknown if there's none, or that reading is too old or has a value missing. Readings conflict just when two for one time disagree.
+- Each pass is counted once. It's in the cell of its own weather if its detector was running and the weather is known, and is otherwise unmatched for the reason that's given.
+- A cell's hours are the time that each detector ran in that cell's weather, added up. The cells' hours add up to all the running time that has weather, and if there's any, there's a grid.
+- A cell counts as never monitored just when no detector ran in its weather. One with passes never does.
+- A cell's energy is what the turbine would have made in that weather while at least one detector ran, and the cells add up to the whole. Power is within half a watt of the straight line between the given points, is zero outside them, and is never negative.
+- The chosen limits cover at least the target share of matched passes, and no limits on the grid do so for less energy. Ties are settled as NOTES.md says. The cells that limits count are those whose wind is below the one and whose temperature is at least the other.
+- Each of the curve's points has the true coverage and cost of some limits. The points rise in both, no limits on the grid lie above them, and the chosen limits are one of them.
 
-**Only tested:** that passes, hours and energy go in the right cells (against a minute-by-minute model), the rates, the power curve, reading the files, giving each detector its own clicks and runs, the summary, and the whole picture. That includes the outline's place, the curve, and that unmonitored cells look different from those with no bats.
+**Only tested:**
+- Reading the files and the options, and handing them from each proved step to the next.
+- Which power curves are refused, the grid's extent, and that its cells are as wide as was asked.
+- That a run or a reading includes its start and not its end, since the claims and the code share that definition.
+- Dividing passes by hours, converting to hours and kWh, the summary and the warnings.
+- That `--out` is replaced whole or not at all, and is never an input.
+- The whole picture. Tests read the SVG of generated surveys as a person would, against its own axes and legend. They check the outline's place, each cell's shade, the curve's points, and that unmonitored cells look different from those with no bats. No test renders it.
 
-**Checked at run time:** the ranges of the input's numbers, and any overflow or bad index, which stops the program.
+**Checked at run time:** the ranges of the input's numbers, that some limits meet the target, and any overflow or bad index. A failure of one of these stops the program.
