@@ -152,6 +152,15 @@ test "an option that's out of range is refused" with scenarios {
   with_survey(() => { expect run_command("{usual} {option}").exit_code == 2 })
 }
 
+test "a second file for one input is refused, and doesn't replace the first" with scenarios {
+  (option, file) = each(("--clicks", "c"), ("--runs", "r"), ("--weather", "w"), ("--power", "p"))
+  with_survey(() => {
+    write_file("more", read_file(file) else panic("it's one of the inputs"))
+    expect run_command("{usual} {option} more")
+      == CommandResult { exit_code: 2, stderr: "batmap: {option} was given twice (see --help)\n" }
+  })
+}
+
 test "the picture is printed or saved, and never replaces an input" with scenarios {
   with_survey(() => {
     printed = run_command(usual).stdout
