@@ -68,7 +68,8 @@ fn run(options: Options) {
 }
 
 fn main() -> u8 {
-  options = cli.read<Options>("batmap") catch e { return cli.report(e) }
+  // Otherwise a second --clicks would replace the first, whose passes would be lost.
+  options = cli.read<Options>("batmap", reject_repeats: true) catch e { return cli.report(e) }
   run(options) catch e {
     message: Text = match e {
       Failure(failure) => failure.message

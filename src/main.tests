@@ -30,7 +30,8 @@ fn with_survey(scene: fn()) {
   )
 }
 
-const usual = "--clicks c --runs r --weather w --power p --interval 30m"
+const all_files = "--clicks c --runs r --weather w --power p"
+const usual = "{all_files} --interval 30m"
 
 test "a survey that was worked out by hand" with scenarios {
   with_survey(() => {
@@ -57,10 +58,9 @@ test "the defaults are those in README.md" with scenarios {
   with_survey(() => {
     // One silence is as long as the gap, and the next is just longer.
     write_file("c", "{clicks_csv}\nmast,2026-08-01T22:05:04Z\nmast,2026-08-01T22:05:05.001Z")
-    files = "--clicks c --runs r --weather w --power p"
     defaults = "--target 90 --gap 1s --interval 10m --wind-step 0.5 --temperature-step 2"
-    ran = run_command(files)
-    expect ran.exit_code == 0 and ran == run_command("{files} {defaults}")
+    ran = run_command(all_files)
+    expect ran.exit_code == 0 and ran == run_command("{all_files} {defaults}")
   })
 }
 
@@ -134,7 +134,8 @@ test "input that can't be used is refused" with scenarios {
     expect run_command(usual) == refusal("no detector was running while the weather was known")
     write_file("r", "detector,start\n")
     expect run_command(usual) == refusal("r: no column is named end")
-    expect run_command("{usual} --clicks x") == refusal("x: no such file or folder")
+    expect run_command("--clicks x --runs r --weather w --power p")
+      == refusal("x: no such file or folder")
   })
 }
 
@@ -149,7 +150,7 @@ test "an option that's out of range is refused" with scenarios {
     "--wind-step 0.099",
     "--temperature-step 100.001",
   )
-  with_survey(() => { expect run_command("{usual} {option}").exit_code == 2 })
+  with_survey(() => { expect run_command("{all_files} {option}").exit_code == 2 })
 }
 
 test "a second file for one input is refused, and doesn't replace the first" with scenarios {
