@@ -14,6 +14,11 @@ test "a spreadsheet's export is read, with times in any zone" {
   expect clicks(text).get("mast") == [minute(1) + 500ms]
 }
 
+test "a mast's export is read, though it has an SD column for each sensor" {
+  text = "Time,Wind,SD,Temperature,SD\n1970-01-01T00:00:00Z,4,0.6,16,0.1\n"
+  expect timeline(text, 10m).at(minute(0)) == Conditions { wind: 4, temperature: 16 }
+}
+
 test "a run can't end before it starts" {
   header = "detector,start,end\n"
   expect runs("{header}a,1970-01-01T00:01:00Z,1970-01-01T00:02:00Z").get("a") == [minutes(1, 2)]
