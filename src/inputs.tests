@@ -19,6 +19,54 @@ test "a mast's export is read, though it has an SD column for each sensor" {
   expect timeline(text, 10m).at(minute(0)) == Conditions { wind: 4, temperature: 16 }
 }
 
+// The names come from a short list, so that they often repeat.
+const other_names: List<Text> = ["SD", "sd", " sd", "", " ", "wind speed", "time2", "°"]
+
+data OtherColumn { position: u8, name: u8, cell: Text }
+
+// Takes each column's name and cells, from top to bottom.
+fn csv_of(columns: [List<Text>]) -> Text {
+  var writer = csv.Writer.for_programs(',')
+  for row in 0..columns[0].size { writer.write_row(columns.map(column => column[row])) }
+  writer.take_text()
+}
+
+// These are valid as each of the four files.
+const needed_columns: List<List<Text>> = [
+  ["detector", "a", "b"],
+  ["time", "2026-08-01T22:00:00Z", "2026-08-01T22:10:00Z"],
+  ["start", "2026-08-01T21:00:00Z", "2026-08-01T21:30:00Z"],
+  ["end", "2026-08-01T23:00:00Z", "2026-08-01T23:30:00Z"],
+  ["wind", "3.5", "4.5"],
+  ["temperature", "-1", "12"],
+  ["power", "0", "90"],
+]
+
+test "other columns change nothing, wherever and whatever they are" (others: List<OtherColumn>) {
+  var columns = needed_columns
+  for other in others {
+    name = other_names[Int(other.name) % other_names.size]
+    columns.insert(Int(other.position) % (columns.size + 1), [name, other.cell, other.cell])
+  }
+
+  (plain, wide) = (csv_of(needed_columns), csv_of(columns))
+  expect clicks(wide) == clicks(plain) and runs(wide) == runs(plain)
+  expect timeline(wide, 10m).periods == timeline(plain, 10m).periods
+  expect curve(wide).watts(4) == 45_000 and curve(wide).cut_out() == 4.5
+}
+
+test "a file is refused if it has two of a column that it needs" {
+  column = needed_columns[each(0..needed_columns.size)]
+  name = column[0]
+  text = csv_of(needed_columns + [[name.upper_ascii(), column[2], column[1]]])
+  refusal = "two columns are named {name}"
+  expect (complaint(() => clicks(text)) == refusal) == (name is "detector" | "time")
+  expect (complaint(() => runs(text)) == refusal) == (name is "detector" | "start" | "end")
+  expect (complaint(() => timeline(text, 10m)) == refusal)
+    == (name is "time" | "wind" | "temperature")
+  expect (complaint(() => curve(text)) == refusal) == (name is "wind" | "power")
+}
+
 test "a run can't end before it starts" {
   header = "detector,start,end\n"
   expect runs("{header}a,1970-01-01T00:01:00Z,1970-01-01T00:02:00Z").get("a") == [minutes(1, 2)]
