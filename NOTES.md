@@ -21,6 +21,7 @@
 - A pass is matched by its first click. It's unmatched if its own detector wasn't running then, or else if no reading covers that moment.
 - A run, a reading and a cell each include their start or lower edge, and not their end or upper edge.
 - A reading lasts until the next one or the end of `--interval`, whichever is first. A blank, `NA` or `NaN` value leaves a gap. Running time in a gap isn't listening time.
+- A column's name may be in any case. A file with two of a column that it needs is refused.
 - A repeated row counts once. Two readings for one time, or two powers for one wind, are refused if they disagree.
 - Wind outside 0 to 120 m/s, temperature outside -90 to 60 °C and negative power are refused, since they're likely to be a logger's error codes. Values are rounded down to three places.
 - Power follows straight lines between the curve's points, to the nearest watt, and is zero outside them. A curve needs two points.

@@ -57,39 +57,55 @@ pub fn curve(text: Str) -> power.Curve {
   }
 }
 
-fn each_row(text: Str, columns: [Str], handle: fn(csv.Reader) fails Invalid) {
+data Row { line: Size, names: [Text], cells: [Text] }
+
+// This reads the header itself, since `csv.named_reader` refuses a repeat of any name.
+fn each_row(text: Str, columns: [Str], handle: fn(Row) fails Invalid) {
   {
-    var reader = csv.named_reader(text, ',')
-    reader.rename_columns(name => name.trim().lower_ascii())
+    var reader = csv.reader(text, ',')
+    names: List<Text> = if reader.next() {
+      reader.row.map(name => name.trim().lower_ascii())
+    } else {
+      []
+    }
+
     for column in columns {
-      if not reader.names.has(column) { fail Invalid { message: "no column is named {column}" } }
+      count = names.count(name => name == column)
+      if count == 0 { fail Invalid { message: "no column is named {column}" } }
+      if count > 1 { fail Invalid { message: "two columns are named {column}" } }
     }
 
     while reader.next() {
+      if reader.row.size != names.size {
+        fail csv.ParseError { line: reader.line, kind: :wrong_cell_count }
+      }
+
       // Spreadsheets often end with rows of empty cells.
-      if not reader.row.all(each => each.is_blank()) { handle(reader) }
+      if reader.row.all(each => each.is_blank()) { continue }
+      handle(Row { line: reader.line, names, cells: reader.row })
     }
   } catch csv.ParseError(problem) {
     fail Invalid { message: "line {problem.line}: {problem.kind.message()}" }
   }
 }
 
-fn cell(row: csv.Reader, column: Str) -> Str {
-  (row.get(column) else panic("each_row checked the header")).trim()
+fn cell(row: Row, column: Str) -> Str {
+  at = row.names.find_where(name => name == column) else panic("each_row checked the header")
+  row.cells[at].trim()
 }
 
-fn invalid_cell(row: csv.Reader, column: Str, rule: Str) -> Invalid {
+fn invalid_cell(row: Row, column: Str, rule: Str) -> Invalid {
   Invalid { message: "line {row.line}: {column} {rule}" }
 }
 
-fn detector_in(row: csv.Reader) -> Str {
+fn detector_in(row: Row) -> Str {
   name = cell(row, "detector")
   if name.is_empty() { fail invalid_cell(row, "detector", "can't be blank") }
   name
 }
 
 // The offset is required, since detectors often keep local time while weather masts keep UTC.
-fn time_in(row: csv.Reader, column: Str) -> Moment {
+fn time_in(row: Row, column: Str) -> Moment {
   time.parse(cell(row, column)) else fail invalid_cell(
     row,
     column,
@@ -97,7 +113,7 @@ fn time_in(row: csv.Reader, column: Str) -> Moment {
   )
 }
 
-fn conditions_in(row: csv.Reader) -> Conditions? {
+fn conditions_in(row: Row) -> Conditions? {
   wind: Wind? = if is_missing(cell(row, "wind")) { none } else { wind_in(row) }
   if is_missing(cell(row, "temperature")) { return none }
   temperature = temperature_in(row)
@@ -108,7 +124,7 @@ fn is_missing(text: Str) -> Bool {
   ["", "NA", "NaN"].any(word => text.equals_no_case_ascii(word))
 }
 
-fn wind_in(row: csv.Reader) -> Wind {
+fn wind_in(row: Row) -> Wind {
   if number<Measure>(cell(row, "wind")) is some(value) and Wind.of(value) is some(wind) {
     return wind
   }
@@ -116,7 +132,7 @@ fn wind_in(row: csv.Reader) -> Wind {
   fail invalid_cell(row, "wind", "must be from 0 to 120 m/s")
 }
 
-fn temperature_in(row: csv.Reader) -> Temperature {
+fn temperature_in(row: Row) -> Temperature {
   if number<Measure>(cell(row, "temperature")) is some(value)
       and Temperature.of(value) is some(temperature) {
     return temperature
@@ -125,7 +141,7 @@ fn temperature_in(row: csv.Reader) -> Temperature {
   fail invalid_cell(row, "temperature", "must be from -90 to 60 °C")
 }
 
-fn power_in(row: csv.Reader) -> power.Power {
+fn power_in(row: Row) -> power.Power {
   if number<power.Kilowatts>(cell(row, "power")) is some(value) and value >= 0 { return value }
   fail invalid_cell(row, "power", "must be a number of kW, and not negative")
 }

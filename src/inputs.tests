@@ -84,6 +84,11 @@ test "a click needs its columns, a detector and a time zone" {
   expect complaint(() => clicks("detector,time\na")).starts_with("line 2: ")
 }
 
+test "a row with a cell too many or too few is refused, as when a number has a comma" {
+  expect complaint(() => conditions_of(each("3,5,12", "3")))
+    == "line 2: a row has a different number of cells than the header"
+}
+
 test "a long fraction stays on its side of an edge" {
   expect conditions_of("5.4999999,-0.0000001") == Conditions { wind: 5.499, temperature: -0.001 }
   expect conditions_of("0.3,1.005") == Conditions { wind: 0.3, temperature: 1.005 }
