@@ -116,6 +116,17 @@ test "a misspelled detector and a short power curve get warnings" with scenarios
   })
 }
 
+test "a run that ends as it starts is no running time, and so gets a warning if there are clicks"
+    with scenarios {
+  with_survey(() => {
+    write_file("r", "{runs_csv}\nhedge,2026-08-01T22:00:00Z,2026-08-01T22:00:00Z")
+    expect run_command(usual).stderr.starts_with("5 passes")
+    write_file("c", "{clicks_csv}\nhedge,2026-08-01T22:05:00Z")
+    expect run_command(usual).stderr.lines()[0]
+      == "batmap: warning: detector \"hedge\" has clicks but no running times"
+  })
+}
+
 test "a power curve that reaches all the monitored wind gets no warning" with scenarios {
   with_survey(() => {
     write_file("p", "wind,power\n3,0\n6,200")
