@@ -26,6 +26,9 @@ pub type Schedule { pub readonly spans: List<Span> }
   // No moment is in two spans, so adding up their lengths counts no time twice.
   claim are_apart(@spans)
 
+  // There are spans only if something really ran.
+  claim every span in @spans { span.start < span.end }
+
 // Merges runs that may overlap, repeat or be out of order.
 pub fn Schedule.new(runs: [Span]) -> Schedule {
   claim every time: Moment { covers(result.spans, time) == covers(runs, time) }
