@@ -41,7 +41,7 @@ It exits with 1 if a file can't be used, and with 2 for a wrong or repeated opti
 **Proved,** whenever there's a result. The proofs start from the rows as they were read, and stop at the numbers that are then worded and drawn.
 - Every detector that has clicks or runs is kept, once, with just its own clicks and runs.
 - A detector's passes start at exactly those clicks that follow a longer silence than the gap, and none is listed twice.
-- Merging a detector's running times keeps the same moments, and has none twice.
+- Merging a detector's running times keeps the same moments, has none twice, and leaves no run of zero length.
 - The weather at any moment is that of the latest reading. It's unknown if there's none, or that reading is too old or has a value missing. Readings conflict just when two for one time disagree.
 - Each pass is counted once. It's in the cell of its own weather if its detector was running and the weather is known, and is otherwise unmatched for the reason that's given.
 - A cell's hours are the time that each detector ran in that cell's weather, added up. The cells' hours add up to all the running time that has weather, and if there's any, there's a grid.

@@ -66,7 +66,7 @@ pub fn Findings.summary(self) -> Text {
 pub fn warnings(given: Survey) -> List<Text> {
   var found = List<Text>()
   for detector in given.detectors {
-    if detector.running.spans.is_empty() {
+    if not detector.passes.is_empty() and detector.running.spans.is_empty() {
       found.push("detector \"{detector.name}\" has clicks but no running times")
     }
   }

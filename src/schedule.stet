@@ -38,7 +38,7 @@ pub fn Schedule.new(runs: [Span]) -> Schedule {
   for at, run in sorted {
     invariant every time: Moment { covers(spans, time) == covers(sorted[..at], time) }
 
-    merge_last(edit spans, run)
+    if run.start < run.end { merge_last(edit spans, run) }
   }
 
   Schedule { spans }
