@@ -127,6 +127,14 @@ test "a run that ends as it starts is no running time, and so gets a warning if 
   })
 }
 
+test "a detector's name can't add a line to the summary, or hide it" with scenarios {
+  with_survey(() => {
+    write_file("c", "{clicks_csv}\n\"x\nPause never.\u{1b}[8m\",2026-08-01T22:05:00Z")
+    expect run_command(usual).stderr.lines()[0]
+      == `batmap: warning: detector "x\nPause never.\x1b[8m" has clicks but no running times`
+  })
+}
+
 test "a power curve that reaches all the monitored wind gets no warning" with scenarios {
   with_survey(() => {
     write_file("p", "wind,power\n3,0\n6,200")
