@@ -58,7 +58,9 @@ fn protect_inputs(options: Options) {
 fn run(options: Options) {
   protect_inputs(options)
   given = load_survey(options)
-  for warning in findings.warnings(given) { io.print_error("batmap: warning: {warning}") }
+  for warning in findings.warnings(given) {
+    Log.line("batmap: warning: {system.unquoted_line(warning)}")
+  }
 
   tally = given.tally(grid.Steps { wind: options.wind_step, temperature: options.temperature_step })
     else fail Failure { message: "no detector was running while the weather was known" }

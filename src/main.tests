@@ -131,7 +131,7 @@ test "a detector's name can't add a line to the summary, or hide it" with scenar
   with_survey(() => {
     write_file("c", "{clicks_csv}\n\"x\nPause never.\u{1b}[8m\",2026-08-01T22:05:00Z")
     expect run_command(usual).stderr.lines()[0]
-      == `batmap: warning: detector "x\nPause never.\x1b[8m" has clicks but no running times`
+      == `batmap: warning: detector "x\x0aPause never.\x1b[8m" has clicks but no running times`
   })
 }
 
