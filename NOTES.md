@@ -4,6 +4,10 @@
 - **Which hours does a pause apply to?** SPEC.md doesn't say. Detectors run when bats may fly, so lost energy is counted over the time when at least one detector was running and the weather is known. It's for one turbine, and isn't scaled up to a year.
 - **Does a weather reading's time mark the start or the end of its period?** It's taken as the start. Readings from a logger that stamps the end have to be shifted first.
 - **Is a lone click a pass?** It's taken as one, so that no activity is dropped. Noise has to be filtered out first.
+- **Should a power curve that starts well above zero get a warning?** Its first point is taken as cut-in, so a curve that lacks its low end makes pausing look free.
+- **Should weather that's sparser than `--interval` get a warning?** Hourly readings with the default of `10m` leave five sixths of the survey out. Only the count of unmatched passes shows it.
+- **Should a detector with no clicks at all get a warning?** It's taken to have heard no bats, so a dead microphone or a forgotten export lowers the rates.
+- **Should very fine grids be refused, or drawn larger?** The plot's size is fixed. With a step near 0.1, the outline hides the cells along it, and small cells are hard to tell from the hatching.
 
 ## Rules that must always hold
 1. Each pass is counted once, in a cell or as unmatched.
@@ -22,7 +26,7 @@
 - A run, a reading and a cell each include their start or lower edge, and not their end or upper edge.
 - A reading lasts until the next one or the end of `--interval`, whichever is first. A blank, `NA` or `NaN` value leaves a gap. Running time in a gap isn't listening time.
 - A column's name may be in any case. A file with two of a column that it needs is refused.
-- A repeated row counts once. Two readings for one time, or two powers for one wind, are refused if they disagree.
+- A repeated row counts once. Two readings for one time, or two powers for one wind, are refused if they disagree. Two readings that each lack a value agree, since both are gaps.
 - Wind outside 0 to 120 m/s, temperature outside -90 to 60 °C and negative power are refused, since they're likely to be a logger's error codes. Values are rounded down to three places.
 - Power follows straight lines between the curve's points, to the nearest watt, and is zero outside them. A curve needs two points.
 - The grid runs from calm to the windiest monitored cell, and from the coldest to the warmest. Its edges are multiples of the steps, which may be from 0.1 to 100.

@@ -17,7 +17,7 @@ Without `--out`, the SVG is printed. A summary goes to standard error:
     Pause when wind is below 5.5 m/s and temperature is at least 10 °C.
     That covers 90% of matched passes (target 90%) and loses 35.2 MWh, 6.76% of the energy in the monitored time.
 
-Each input is one CSV file with a header. Rows may be in any order, and other columns are ignored. Times need a zone, as in `2026-08-01T21:30:00.250Z` or `2026-08-01 23:30:00+02:00`.
+Each input is one CSV file in UTF-8, with a header. Rows may be in any order, and other columns are ignored. Times need a zone, as in `2026-08-01T21:30:00.250Z` or `2026-08-01 23:30:00+02:00`.
 
 | File | Columns | A row is |
 |-|-|-|
