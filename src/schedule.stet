@@ -38,6 +38,9 @@ pub fn Schedule.new(runs: [Span]) -> Schedule {
   for at, run in sorted {
     invariant every time: Moment { covers(spans, time) == covers(sorted[..at], time) }
 
+    // With this, the prover needs no long search for `merge_last`'s order.
+    invariant spans.is_empty() or (at > 0 and spans[spans.size - 1].start <= sorted[at - 1].start)
+
     if run.start < run.end { merge_last(edit spans, run) }
   }
 
