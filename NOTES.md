@@ -1,13 +1,7 @@
 # Notes
 
 ## Open questions
-- **Which hours does a pause apply to?** SPEC.md doesn't say. Detectors run when bats may fly, so lost energy is counted over the time when at least one detector was running and the weather is known. It's for one turbine, and isn't scaled up to a year.
-- **Does a weather reading's time mark the start or the end of its period?** It's taken as the start. Readings from a logger that stamps the end have to be shifted first.
-- **Is a lone click a pass?** It's taken as one, so that no activity is dropped. Noise has to be filtered out first.
-- **Should a power curve that starts well above zero get a warning?** Its first point is taken as cut-in, so a curve that lacks its low end makes pausing look free.
-- **Should weather that's sparser than `--interval` get a warning?** Hourly readings with the default of `10m` leave five sixths of the survey out. Only the count of unmatched passes shows it.
-- **Should a detector with no clicks at all get a warning?** It's taken to have heard no bats, so a dead microphone or a forgotten export lowers the rates.
-- **Should very fine grids be refused, or drawn larger?** The plot's size is fixed. With a step near 0.1, the outline hides the cells along it, and small cells are hard to tell from the hatching.
+None.
 
 ## Rules that must always hold
 1. Each pass is counted once, in a cell or as unmatched.
@@ -18,22 +12,33 @@
 6. The outline encloses exactly the cells in which the chosen limits pause the blades.
 7. Each pass, hour and kWh is in the cell of its own weather, and a cell with passes has listening time.
 8. The curve shows the most coverage that limits on the grid give for each cost, and goes through the chosen limits.
+9. Each warning appears exactly when its condition is met.
+10. A warning never changes the picture, the summary or the exit code.
 
 ## Other rules
 - Clicks are grouped for each detector by itself, so a bat that two detectors hear makes two passes. Detector names are case-sensitive.
+- A lone click is a pass, so noise has to be filtered out first.
 - A detector with running times but no clicks heard no bats, and its hours count.
 - A pass is matched by its first click. It's unmatched if its own detector wasn't running then, or else if no reading covers that moment.
 - A run, a reading and a cell each include their start or lower edge, and not their end or upper edge.
+- A reading's time starts its period. Readings from a logger that stamps the end have to be shifted first.
 - A reading lasts until the next one or the end of `--interval`, whichever is first. A blank, `NA` or `NaN` value leaves a gap. Running time in a gap isn't listening time.
 - A column's name may be in any case. A file with two of a column that it needs is refused.
 - A repeated row counts once. Two readings for one time, or two powers for one wind, are refused if they disagree. Two readings that each lack a value agree, since both are gaps.
 - Wind outside 0 to 120 m/s, temperature outside -90 to 60 °C and negative power are refused, since they're likely to be a logger's error codes. Values are rounded down to three places.
 - Power follows straight lines between the curve's points, to the nearest watt, and is zero outside them. A curve needs two points.
+- Lost energy is for one turbine, over the monitored time, which is when at least one detector was running and the weather is known. It isn't scaled up to a year.
 - The grid runs from calm to the windiest monitored cell, and from the coldest to the warmest. Its edges are multiples of the steps, which may be from 0.1 to 100.
+- Fine grids are neither refused nor drawn larger.
 - The target is above 0 and at most 100, with at most one decimal place. Coverage is rounded down where it's shown.
 - Among equally cheap limits, those that cover the most passes win, then the lowest wind limit, then the highest temperature limit.
 - A cell that was never monitored adds no passes and no cost, and may lie inside the outline.
 - A cell with under an hour of listening has a dot. It sets the color scale only if no other cell has bats, but always counts toward the limits.
 - With no matched passes, the map is drawn without an outline or a curve. With no listening time at all, the run fails.
-- There's a warning for a detector with clicks but no running times, and for monitored wind beyond the end of the power curve.
+- Each warning comes once, before the summary or the failure for no listening time. In this order, there's one:
+  - for each detector with clicks but no running times.
+  - for each detector that ran for some length of time and has no clicks at all, inside or outside its runs. These are in order of name.
+  - if the power at the curve's lowest wind is more than 5% of its highest power, and some monitored wind is below that lowest wind.
+  - if some monitored wind is beyond the end of the power curve.
+  - if more than half of the spacings between neighboring readings are longer than `--interval`. Each distinct time counts once, even if its reading lacks a value. A lone reading gives no warning.
 - `--out` is replaced whole or not at all, and can't be one of the inputs.
