@@ -71,8 +71,18 @@ pub fn warnings(given: Survey) -> List<Text> {
     }
   }
 
+  monitored = given.monitored_weather()
+  start = given.turbine.start()
+  if given.turbine.lacks_low_end()
+      and monitored.any(period => period.conditions.wind < start.wind) {
+    found.push(
+      "the power curve starts at {weather.show(start.wind)} m/s with "
+        + "{start.power.text().without_trailing_zeros()} kW, so lighter winds count as no power"
+    )
+  }
+
   cut_out = given.turbine.cut_out()
-  if given.monitored_weather().any(period => period.conditions.wind > cut_out) {
+  if monitored.any(period => period.conditions.wind > cut_out) {
     found.push(
       "the power curve ends at {weather.show(cut_out)} m/s, so stronger winds count as no power"
     )

@@ -143,6 +143,76 @@ test "a power curve that reaches all the monitored wind gets no warning" with sc
   })
 }
 
+// The text of a survey's four files. As it stands, this one gets no warning.
+data Files {
+  clicks: Text = "detector,time\nT1,{at("20:01")}\nT1,{at("20:11")}",
+  runs: Text = runs_until([("T1", "20:30")]),
+  weather: Text = winds_at([("20:00", "4"), ("20:10", "5"), ("20:20", "8")]),
+  power: Text = "wind,power\n3,0\n6,390\n12,2300\n25,2300",
+}
+
+fn at(clock: Str) -> Text { "2026-08-01T{clock}:00Z" }
+
+// Each run starts at 20:00.
+fn runs_until(ends: [(Str, Str)]) -> Text {
+  "detector,start,end\n" + ends.map(((name, end)) => "{name},{at("20:00")},{at(end)}").join("\n")
+}
+
+fn winds_at(readings: [(Str, Str)]) -> Text {
+  "time,wind,temperature\n" + readings.map(((clock, wind)) => "{at(clock)},{wind},15").join("\n")
+}
+
+fn Files.run(self, options: Str = "") -> CommandResult {
+  write_file("c", @clicks)
+  write_file("r", @runs)
+  write_file("w", @weather)
+  write_file("p", @power)
+  run_command("{all_files} {options}")
+}
+
+// Expects a run that succeeds, with just these warnings and then the three lines of a summary.
+fn expect_warnings(ran: CommandResult, warnings: [Str], loses: Str) {
+  lines = ran.stderr.lines()
+  expect ran.exit_code == 0
+  expect lines.size == warnings.size + 3
+  for index, warning in warnings { expect lines[index] == "batmap: warning: {warning}" }
+  expect lines.last()
+    == "That covers 100% of matched passes (target 90%) and loses {loses} of the energy in the monitored time."
+}
+
+const curve_from_6 = "wind,power\n6,390\n12,2300\n25,2300"
+
+const starts_at_6 =
+  "the power curve starts at 6 m/s with 390 kW, so lighter winds count as no power"
+
+test "a power curve that lacks its low end gets a warning" with scenarios {
+  with_survey(() => {
+    expect_warnings(Files { power: curve_from_6 }.run(), [starts_at_6], loses: "0 kWh, 0%")
+    at_five_percent = Files { power: "wind,power\n4.5,115\n12,2300\n25,1000" }
+    expect_warnings(at_five_percent.run(), [], loses: "43.4 kWh, 18.7%")
+  })
+}
+
+test "a missing low end gets no warning if no lighter wind was monitored" with scenarios {
+  with_survey(() => {
+    windy = winds_at([("20:00", "6"), ("20:10", "7"), ("20:20", "8"), ("20:30", "2")])
+    expect_warnings(
+      Files { weather: windy, power: curve_from_6 }.run(),
+      [],
+      loses: "183 kWh, 51.7%",
+    )
+  })
+}
+
+test "a curve's start is written in full, with no trailing zeros or commas" with scenarios {
+  (point, words) =
+    each(("10.0,1000.00", "10 m/s with 1000 kW"), ("6.10,1234.567", "6.1 m/s with 1234.567 kW"))
+  with_survey(() => {
+    expect Files { power: "wind,power\n25,2300\n{point}" }.run().stderr.lines()[0]
+      == "batmap: warning: the power curve starts at {words}, so lighter winds count as no power"
+  })
+}
+
 fn refusal(message: Str) -> CommandResult {
   CommandResult { exit_code: 1, stderr: "batmap: {message}\n" }
 }

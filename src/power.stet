@@ -36,7 +36,22 @@ pub fn Curve.new(given: [Point]) -> Curve {
   Curve { points }
 }
 
+pub fn Curve.start(self) -> Point {
+  claim @points.has(result) and every point in @points { result.wind <= point.wind }
+
+  @points[0]
+}
+
 pub fn Curve.cut_out(self) -> Wind { @points[@points.size - 1].wind }
+
+// A turbine makes next to nothing at cut-in, so a curve that starts at more than 5% of its highest
+// power has probably lost some points.
+pub fn Curve.lacks_low_end(self) -> Bool {
+  claim never panics
+  claim result == every point in @points { 100 * @start().power.units > 5 * point.power.units }
+
+  @points.all(point => i128(@start().power.units) * 20 > point.power.units)
+}
 
 // Whether the power is within half a watt of the straight line between two points.
 spec fn is_on_line(watts: Int, wind: Wind, low: Point, high: Point) -> Bool {

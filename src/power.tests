@@ -21,3 +21,10 @@ test "a curve needs two points, and one power for each wind" {
   expect curve_of([(3, 20), (3, 20)]) fails :too_few_points
   expect curve_of([(3, 20), (4, 50), (3, 21)]) fails :conflicting_points(_)
 }
+
+test "a curve lacks its low end if it starts above 5% of its highest power, wherever that is" {
+  expect not curve_of([(25, 1000), (4.5, 115), (12, 2300)]).lacks_low_end()
+  expect curve_of([(25, 1000), (4.5, 115.001), (12, 2300)]).lacks_low_end()
+  expect not curve_of([(3, 0), (25, 0)]).lacks_low_end()
+  expect curve_of([(3, 9_000_000_000_000_000), (25, 0)]).lacks_low_end()
+}
