@@ -88,6 +88,13 @@ pub fn warnings(given: Survey) -> List<Text> {
     )
   }
 
+  if given.weather.is_sparse {
+    found.push(
+      "most weather readings are further apart than --interval, so part of the time between them "
+        + "is left out"
+    )
+  }
+
   found
 }
 

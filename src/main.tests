@@ -213,6 +213,32 @@ test "a curve's start is written in full, with no trailing zeros or commas" with
   })
 }
 
+const too_sparse = "most weather readings are further apart than --interval, so part of the time between them is left out"
+
+fn hourly() -> Files {
+  Files {
+    runs: runs_until([("T1", "23:00")]),
+    weather: winds_at([("20:00", "4"), ("21:00", "5"), ("22:00", "8")]),
+  }
+}
+
+test "hourly weather gets a warning, unless the interval is an hour" with scenarios {
+  with_survey(() => {
+    expect_warnings(hourly().run(), [too_sparse], loses: "21.7 kWh, 9.18%")
+    expect_warnings(hourly().run("--interval 1h"), [], loses: "130 kWh, 9.18%")
+  })
+}
+
+test "one long spacing in two gets no warning, and nor does a detector that never ran"
+    with scenarios {
+  files = Files {
+    runs: runs_until([("T1", "21:20"), ("T2", "20:00")]),
+    weather: winds_at([("20:00", "4"), ("20:10", "NA"), ("21:10", "8")]),
+  }
+
+  with_survey(() => expect_warnings(files.run(), [], loses: "21.7 kWh, 11.2%"))
+}
+
 fn refusal(message: Str) -> CommandResult {
   CommandResult { exit_code: 1, stderr: "batmap: {message}\n" }
 }

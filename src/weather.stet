@@ -22,7 +22,10 @@ pub type Interval = Duration where it > 0s, "must be more than 0s"
 
 pub data Period { span: Span, conditions: Conditions }
 
-pub type Timeline { pub readonly periods: List<Period> }
+pub type Timeline {
+  pub readonly periods: List<Period>,
+  pub readonly is_sparse: Bool,  // most of the readings were further apart than the interval
+}
   // No moment has two kinds of weather.
   claim are_in_order(@periods)
 
@@ -69,6 +72,10 @@ pub fn Timeline.new(readings: [Reading], interval: Interval) -> Timeline {
     }
   }
 
+  claim if succeeds {
+    result.is_sparse == are_sparse(distinct_times(readings), interval)
+  }
+
   sorted = readings.sorted_by(reading => reading.time)
   var periods = List<Period>()
   for at, reading in sorted {
@@ -100,7 +107,46 @@ pub fn Timeline.new(readings: [Reading], interval: Interval) -> Timeline {
     }
   }
 
-  Timeline { periods }
+  Timeline { periods, is_sparse: are_sparse(distinct_times(readings), interval) }
+}
+
+// A reading that lacks a value still shows how often the logger wrote.
+fn distinct_times(readings: [Reading]) -> List<Moment> {
+  claim every time: Moment {
+    result.has(time) == any reading in readings { reading.time == time }
+  }
+
+  claim every at in 1..result.size { result[at - 1] < result[at] }
+
+  var times = readings.map(reading => reading.time)
+  times.sort()
+  times.dedup()
+  times
+}
+
+spec fn spacings(times: [Moment]) -> [Duration] {
+  range_list(1, times.size).map(at => times[at] - times[at - 1])
+}
+
+fn are_sparse(times: [Moment], interval: Interval) -> Bool {
+  claim result == (2 * spacings(times).count(spacing => spacing > interval) > spacings(times).size)
+
+  // A logger that's always too slow never goes unnoticed, and one that keeps up is never blamed.
+  claim if times.size > 1 and every at in 1..times.size { times[at] - times[at - 1] > interval } {
+    result
+  }
+
+  claim if every at in 1..times.size { times[at] - times[at - 1] <= interval } { not result }
+
+  var long = 0, short = 0
+  for at in 1..times.size {
+    invariant long == spacings(times)[..at - 1].count(spacing => spacing > interval)
+    invariant long + short == at - 1
+
+    if times[at] - times[at - 1] > interval { long += 1 } else { short += 1 }
+  }
+
+  long > short
 }
 
 pub spec fn Timeline.knows(self, time: Moment) -> Bool {

@@ -28,3 +28,24 @@ test "a span gets only its own part of each period" {
   expect timeline.during(minutes(20, 30)).is_empty()
   expect timeline.during(minutes(5, 5)).is_empty()
 }
+
+fn is_sparse_at(times: [Int]) -> Bool {
+  Timeline(times.map(time => reading_at(time, 1, 10)), 10m).is_sparse
+}
+
+test "readings are sparse if more than half of their spacings are longer than the interval" {
+  expect not is_sparse_at([]) and not is_sparse_at([0])
+  expect not is_sparse_at([0, 10]) and is_sparse_at([0, 11])
+  expect not is_sparse_at([0, 10, 900]) and is_sparse_at([0, 1, 12, 23])
+}
+
+test "readings that are repeated or out of order are no more or less sparse" {
+  expect is_sparse_at([60, 0, 60, 0, 60])
+  expect not is_sparse_at([0, 20, 10, 30]) and not is_sparse_at([5, 5])
+}
+
+test "a failed reading counts toward the spacings" {
+  failed = [10, 30].map(time => Reading { time: minute(time), conditions: none })
+  expect Timeline(failed, 10m).is_sparse
+  expect not Timeline(failed + [reading_at(0, 1, 10), reading_at(20, 1, 10)], 10m).is_sparse
+}
