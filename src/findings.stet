@@ -71,6 +71,12 @@ pub fn warnings(given: Survey) -> List<Text> {
     }
   }
 
+  for name in given.silent_detectors() {
+    found.push(
+      "detector \"{name}\" has running times but no clicks, so its hours count as having no bats"
+    )
+  }
+
   monitored = given.monitored_weather()
   start = given.turbine.start()
   if given.turbine.lacks_low_end()

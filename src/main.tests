@@ -82,7 +82,9 @@ test "a detector that heard nothing still adds its hours" with scenarios {
   with_survey(() => {
     write_file("r", "{runs_csv}\nhedge,2026-08-01T22:00:00Z,2026-08-01T22:30:00Z")
     ran = run_command(usual)
-    expect ran.stderr.starts_with("5 passes: 3 matched in 2 h of listening")
+    expect ran.stderr.starts_with(
+      "batmap: warning: {no_clicks("hedge")}\n5 passes: 3 matched in 2 h of listening"
+    )
     expect ran.stdout.contains("4 to 4.5 m/s, 16 to 18 °C: 2 passes in 1 h")
   })
 }
@@ -237,6 +239,44 @@ test "one long spacing in two gets no warning, and nor does a detector that neve
   }
 
   with_survey(() => expect_warnings(files.run(), [], loses: "21.7 kWh, 11.2%"))
+}
+
+fn no_clicks(name: Str) -> Text {
+  "detector \"{name}\" has running times but no clicks, so its hours count as having no bats"
+}
+
+test "a detector with no clicks gets a warning, but not one whose clicks miss its runs"
+    with scenarios {
+  files = Files {
+    clicks: "detector,time\nT2,{at("20:01")}\nT3,{at("20:15")}",
+    runs: runs_until([("T1", "20:30"), ("T2", "20:30"), ("T3", "20:10")]),
+  }
+
+  with_survey(() => expect_warnings(files.run(), [no_clicks("T1")], loses: "21.7 kWh, 9.18%"))
+}
+
+test "a silent detector's name is escaped, and never cut short" with scenarios {
+  long = "x".repeat(2000)
+  files = Files {
+    runs: runs_until([("T1", "20:30"), ("\"{long}\nPause never.\u{1b}[8m\"", "20:30")]),
+  }
+
+  with_survey(() => {
+    expect files.run().stderr.lines()[0]
+      == "batmap: warning: " + no_clicks(long + `\x0aPause never.\x1b[8m`)
+  })
+}
+
+test "three slips at once get a warning each" with scenarios {
+  files = Files {
+    ..hourly(),
+    runs: runs_until([("T1", "23:00"), ("T2", "23:00")]),
+    power: curve_from_6,
+  }
+
+  with_survey(() => {
+    expect_warnings(files.run(), [no_clicks("T2"), starts_at_6, too_sparse], loses: "0 kWh, 0%")
+  })
 }
 
 fn refusal(message: Str) -> CommandResult {

@@ -18,6 +18,9 @@ pub fn group(clicks: [Moment], gap: Gap) -> List<Moment> {
   // No pass is listed twice, even if its clicks are.
   claim every i in 1..result.size { result[i - 1] < result[i] }
 
+  // A detector that has no passes had no clicks at all.
+  claim result.is_empty() == clicks.is_empty()
+
   sorted = clicks.sorted()
   var starts = List<Moment>()
   for at, click in sorted {

@@ -9,6 +9,8 @@ import ./weather { Period, Timeline, amount_in, parts_add_up }
 
 pub data Detector { name: Text, passes: List<Moment>, running: Schedule }
 
+fn Detector.is_silent(self) -> Bool { @passes.is_empty() and not @running.spans.is_empty() }
+
 // A detector that has only runs heard no bats. One that has only clicks has unmatched passes.
 pub fn detectors_from(
   clicks: Map<Text, List<Moment>>,
@@ -46,6 +48,19 @@ pub fn detectors_from(
 }
 
 pub data Survey { detectors: List<Detector>, weather: Timeline, turbine: power.Curve }
+
+// Names the detectors that ran and heard nothing. They're sorted, so the rows' order doesn't show.
+pub fn Survey.silent_detectors(self) -> List<Str> {
+  claim every name: Text {
+    result.has(name) == any each in @detectors {
+      each.name == name
+        and each.passes.is_empty()
+        and any time: Moment { covers(each.running.spans, time) }
+    }
+  }
+
+  @detectors.filter_map(each => if each.is_silent() { each.name } else { none }).sorted()
+}
 
 pub data Tally {
   grid: Grid,
