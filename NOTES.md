@@ -36,7 +36,7 @@ None.
 - A cell with under an hour of listening has a dot. It sets the color scale only if no other cell has bats, but always counts toward the limits.
 - With no matched passes, the map is drawn without an outline or a curve. With no listening time at all, the run fails.
 - Each warning comes once, before the summary or the failure for no listening time. In this order, there's one:
-  - for each detector with clicks but no running times.
+  - for each detector with clicks but no running times. These are in the order of the clicks file.
   - for each detector that ran for some length of time and has no clicks at all, inside or outside its runs. These are in order of name.
   - if the power at the curve's lowest wind is more than 5% of its highest power, and some monitored wind is below that lowest wind.
   - if some monitored wind is beyond the end of the power curve.

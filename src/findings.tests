@@ -1,6 +1,106 @@
+import ./helpers { minute, minutes, reading_at }
+import ./schedule { Span }
+import ./weather { Measure, Reading, Timeline }
+
 test "amounts are rounded to what a reader needs" {
   expect [0.0, 0.00012345, 1.5, 12.34, 99.99, 12345.6].map(rounded)
     == ["0", "0.000123", "1.5", "12.3", "100", "12,346"]
   expect energy(3_600_000_000_000) == "1 kWh"
   expect energy(9_000_000_000_000_000) == "2.5 MWh"
+}
+
+type Name = a | b | c
+type Minute = Int where 0 <= it <= 20
+type Speed = Int where 0 <= it <= 5
+type Output = Int where 0 <= it <= 41  // so that 1 kW and 2 kW can be on either side of 5%
+
+const interval_minutes = 2
+
+data DrawnSurvey {
+  clicks: List<(Name, Minute)>,
+  runs: List<(Name, Minute, Minute)>,
+  winds: Map<Minute, Speed?>,
+  curve: Map<Speed, Output>,
+}
+
+fn DrawnSurvey.survey(self) -> Survey {
+  var clicks = Map<Text, List<Moment>>(), runs = Map<Text, List<Span>>()
+  for (name, at) in @clicks { clicks.get_or_insert(name.name, []).push(minute(at)) }
+  for (name, one, other) in @runs {
+    runs.get_or_insert(name.name, []).push(minutes(min(one, other), max(one, other)))
+  }
+
+  readings = @winds.map((at, wind) => if wind is some(speed) {
+    reading_at(at, Measure(speed), 15)
+  } else {
+    Reading { time: minute(at), conditions: none }
+  })
+
+  points = @curve.map((wind, output) => power.Point {
+    wind: Measure(wind),
+    power: power.Kilowatts(output),
+  })
+
+  Survey {
+    detectors: survey.detectors_from(clicks, runs, 1s),
+    weather: Timeline(readings, 1m * interval_minutes),
+    turbine: power.Curve(points),
+  }
+}
+
+fn DrawnSurvey.is_on(self, name: Name, now: Int) -> Bool {
+  @runs.any(((whose, one, other)) => whose == name and (one <= now < other or other <= now < one))
+}
+
+fn DrawnSurvey.monitored_winds(self) -> List<Int> {
+  var found = List<Int>()
+  for now in 0..=20 {
+    latest = @winds.keys().filter(at => at <= now < at + interval_minutes).max() else continue
+    if @winds[latest] is some(wind) and Name.all.any(name => @is_on(name, now)) { found.push(wind) }
+  }
+
+  found
+}
+
+// Returns how each warning starts, going by NOTES.md alone.
+fn DrawnSurvey.model_warnings(self) -> List<Text> {
+  clicked = Set.of(@clicks.map(click => click.0))
+  ran = Name.all.filter(name => @runs.any(((whose, one, other)) => whose == name and one != other))
+  var found = List<Text>()
+  for name in clicked {
+    if not ran.has(name) { found.push("detector \"{name.name}\" has clicks") }
+  }
+
+  for name in ran {
+    if not clicked.has(name) { found.push("detector \"{name.name}\" has running times") }
+  }
+
+  winds = @curve.keys().sorted()
+  (lowest, highest) = (winds[0], winds[winds.size - 1])
+  peak = @curve.values().max() else panic("a curve has points")
+  if 100 * @curve[lowest] > 5 * peak and @monitored_winds().any(wind => wind < lowest) {
+    found.push("the power curve starts at {lowest} m/s with {@curve[lowest]} kW")
+  }
+
+  if @monitored_winds().any(wind => wind > highest) {
+    found.push("the power curve ends at {highest} m/s")
+  }
+
+  times = @winds.keys()
+  followed = times.filter(at => times.any(other => other > at))
+  long = followed.count(at => not times.any(other => at < other <= at + interval_minutes))
+  if 2 * long > followed.size { found.push("most weather readings") }
+  found
+}
+
+test "each warning appears just when a plain model says so" (drawn: DrawnSurvey) {
+  if drawn.curve.size < 2 {
+    expect drawn.survey() fails power.InvalidCurve.too_few_points
+    return
+  }
+
+  actual = warnings(drawn.survey())
+  expected = drawn.model_warnings()
+  expect actual.size == expected.size
+  for index, start in expected { expect actual[index].starts_with(start) }
 }

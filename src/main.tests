@@ -279,6 +279,42 @@ test "three slips at once get a warning each" with scenarios {
   })
 }
 
+test "warnings come before the failure for no listening time" with scenarios {
+  files = Files {
+    clicks: "detector,time",
+    weather: winds_at([("20:00", "NA"), ("21:00", "4")]),
+    power: curve_from_6,
+  }
+
+  with_survey(() => {
+    expect files.run() == CommandResult {
+      exit_code: 1,
+      stderr: "batmap: warning: {no_clicks("T1")}\nbatmap: warning: {too_sparse}\n"
+        + "batmap: no detector was running while the weather was known\n",
+    }
+  })
+}
+
+test "warnings change neither the picture, the summary nor the exit code" with scenarios {
+  last_hour = "{at("22:00")},{at("23:00")}"
+  first_hours = runs_until([("T1", "22:00")])
+  warned = Files { ..hourly(), runs: "{first_hours}\nT2,{last_hour}", power: curve_from_6 }
+
+  // This is the same survey, with what the warnings point out written in.
+  explicit = Files {
+    runs: "{first_hours}\nT1,{last_hour}",
+    weather: "{warned.weather}\n{at("20:10")},NA,NA\n{at("21:10")},NA,NA",
+    power: "{curve_from_6}\n5.999,0",
+  }
+
+  with_survey(() => {
+    quiet = explicit.run()
+    added = [no_clicks("T2"), starts_at_6, too_sparse].map(line => "batmap: warning: {line}\n")
+    expect quiet.exit_code == 0
+    expect warned.run() == CommandResult { ..quiet, stderr: added.join("") + quiet.stderr }
+  })
+}
+
 fn refusal(message: Str) -> CommandResult {
   CommandResult { exit_code: 1, stderr: "batmap: {message}\n" }
 }
