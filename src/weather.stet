@@ -73,7 +73,9 @@ pub fn Timeline.new(readings: [Reading], interval: Interval) -> Timeline {
   }
 
   claim if succeeds {
-    result.is_sparse == are_sparse(distinct_times(readings), interval)
+    any times: List<Moment> {
+      are_times_of(times, readings) and result.is_sparse == most_exceed(spacings(times), interval)
+    }
   }
 
   sorted = readings.sorted_by(reading => reading.time)
@@ -107,19 +109,22 @@ pub fn Timeline.new(readings: [Reading], interval: Interval) -> Timeline {
     }
   }
 
-  Timeline { periods, is_sparse: are_sparse(distinct_times(readings), interval) }
+  Timeline { periods, is_sparse: are_sparse(distinct_times(sorted), interval) }
 }
 
-// A reading that lacks a value still shows how often the logger wrote.
-fn distinct_times(readings: [Reading]) -> List<Moment> {
-  claim every time: Moment {
-    result.has(time) == any reading in readings { reading.time == time }
-  }
+// Whether these are the readings' distinct times, in order. A reading that lacks a value counts,
+// since it still shows how often the logger wrote.
+spec fn are_times_of(times: [Moment], readings: [Reading]) -> Bool {
+  (every time: Moment {
+    times.has(time) == any reading in readings { reading.time == time }
+  }) and every at in 1..times.size { times[at - 1] < times[at] }
+}
 
-  claim every at in 1..result.size { result[at - 1] < result[at] }
+fn distinct_times(sorted: [Reading]) -> List<Moment> {
+  proved require sorted.map(reading => reading.time).is_sorted()
+  claim are_times_of(result, sorted)
 
-  var times = readings.map(reading => reading.time)
-  times.sort()
+  var times = sorted.map(reading => reading.time)
   times.dedup()
   times
 }
@@ -128,8 +133,12 @@ spec fn spacings(times: [Moment]) -> [Duration] {
   range_list(1, times.size).map(at => times[at] - times[at - 1])
 }
 
+spec fn most_exceed(lengths: [Duration], limit: Duration) -> Bool {
+  2 * lengths.count(length => length > limit) > lengths.size
+}
+
 fn are_sparse(times: [Moment], interval: Interval) -> Bool {
-  claim result == (2 * spacings(times).count(spacing => spacing > interval) > spacings(times).size)
+  claim result == most_exceed(spacings(times), interval)
 
   // A logger that's always too slow never goes unnoticed, and one that keeps up is never blamed.
   claim if times.size > 1 and every at in 1..times.size { times[at] - times[at - 1] > interval } {
