@@ -34,7 +34,21 @@ Each input is one CSV file in UTF-8, with a header. Rows may be in any order, an
 | `--wind-step` | `0.5` | a cell's width in m/s |
 | `--temperature-step` | `2` | a cell's height in °C |
 
+With steps near 0.1, the outline can hide cells, and cells are hard to tell from the hatching.
+
 It exits with 1 if a file can't be used, and with 2 for a wrong or repeated option. [NOTES.md](NOTES.md) has the finer rules, such as the hours over which lost energy is counted.
+
+## Warnings
+
+Some input is allowed, but is often a slip that skews the answer. It gets a line on standard error that begins `batmap: warning: `. A warning never changes the picture, the summary or the exit code. NOTES.md has the exact conditions.
+
+| There's a warning if | Check for |
+|-|-|
+| a detector has clicks but no running times | a misspelled name, or missing runs |
+| a detector has running times but no clicks | a forgotten export, or a dead microphone |
+| the power curve starts above 5% of its highest power, and lighter wind was monitored | missing points near cut-in |
+| the power curve ends below some monitored wind | missing points near cut-out |
+| most weather readings are further apart than `--interval` | an interval that's shorter than the logger's |
 
 ## How sure it is
 
@@ -49,12 +63,16 @@ It exits with 1 if a file can't be used, and with 2 for a wrong or repeated opti
 - A cell's energy is what the turbine would have made in that weather while at least one detector ran, and the cells add up to the whole. Power is within half a watt of the straight line between the given points, is zero outside them, and is never negative.
 - The chosen limits cover at least the target share of matched passes, and no limits on the grid do so for less energy. Ties are settled as NOTES.md says. The cells that limits count are those whose wind is below the one and whose temperature is at least the other.
 - Each of the curve's points has the true coverage and cost of some limits. The points rise in both, no limits on the grid lie above them, and the chosen limits are one of them.
+- A power curve is judged to lack its low end just when the power at its lowest wind is more than 5% of its highest.
+- Weather is judged sparse just when more than half of the spacings between the readings' distinct times are longer than the interval.
+- A detector is judged silent just when it ran at some moment and has no clicks at all.
 
 **Only tested:**
 - Reading the files and the options, and handing them from each proved step to the next.
 - Which power curves are refused, the grid's extent, and that its cells are as wide as was asked.
 - That a run or a reading includes its start and not its end, since the claims and the code share that definition.
-- Dividing passes by hours, converting to hours and kWh, the summary and the warnings.
+- Dividing passes by hours, converting to hours and kWh, and the summary.
+- The rest of the warnings: finding monitored wind outside the curve or clicks with no runs, printing each warning once and in the right words, and that none changes the result.
 - That `--out` is replaced whole or not at all, and is never an input.
 - The whole picture. Tests read the SVG of generated surveys as a person would, against its own axes and legend. They check the outline's place, each cell's shade, the curve's points, and that unmonitored cells look different from those with no bats. No test renders it.
 
