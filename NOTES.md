@@ -11,9 +11,12 @@ None.
 5. Conditions that were never monitored look different from conditions with no bats.
 6. The outline encloses exactly the cells in which the chosen limits pause the blades.
 7. Each pass, hour and kWh is in the cell of its own weather, and a cell with passes has listening time.
-8. The curve shows the most coverage that limits on the grid give for each cost, and goes through the chosen limits.
+8. The curve shows the most coverage that limits on the grid give for each cost, and goes through the chosen limits. With `--monthly`, it has one point for each distinct schedule that would be chosen, under the same floor, for the whole-number targets from 1 to 100 and the given target.
 9. Each warning appears exactly when its condition is met.
 10. A warning never changes the picture, the summary or the exit code.
+11. A monthly schedule meets the target and every month's floor, and no schedule on the grid does so for less energy.
+12. In every cell, the months' passes, hours and energy add up to the whole survey's.
+13. All the months' maps have the whole survey's axes and one color scale.
 
 ## Other rules
 - Clicks are grouped for each detector by itself, so a bat that two detectors hear makes two passes. Detector names are case-sensitive.
@@ -42,3 +45,11 @@ None.
   - if some monitored wind is beyond the end of the power curve.
   - if more than half of the spacings between neighboring readings are longer than `--interval`. Each distinct time counts once, even if its reading lacks a value. A lone reading gives no warning.
 - `--out` is replaced whole or not at all, and can't be one of the inputs.
+- With `--monthly`:
+  - Listening time and energy are split exactly at the noon that begins a month, and that moment is in the new month. A pass goes by its first click.
+  - A month with no listening time isn't monitored, even if a detector ran in it without weather. It gets no limits and no map.
+  - A month with no passes meets any floor, and gets no pause.
+  - Among equally cheap schedules, the most passes win. Then the earliest month that differs, counting from January, decides: the lowest wind limit, then the highest temperature limit. No pause is the lowest wind limit.
+  - The color scale is set by the months' cells, and not by the whole survey's. A dot goes by that month's own hours.
+  - The heading of a month with no pause gives 0% and 0 kWh, with no percentage if it has no passes.
+  - With no matched passes at all, the summary is the same as without `--monthly`. Each monitored month still has a map, headed by just its name.
