@@ -152,6 +152,11 @@ pub fn Grid.covering(seen: [Conditions], steps: Steps) -> Grid? {
   }
 }
 
+// Returns a grid that has the same axes, and nothing in its cells.
+pub fn Grid.emptied(self) -> Grid {
+  Grid { ..self, columns: List.filled(@winds.bands, List.filled(@temperatures.bands, Cell {})) }
+}
+
 pub fn Cell.add(edit self, more: Cell) {
   @passes += more.passes
   @listening_micros += more.listening_micros

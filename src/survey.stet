@@ -1,6 +1,7 @@
 // Matches passes, listening time and energy to the weather.
-part proofs/survey
+part survey_months, proofs/survey
 
+import ./calendar { UtcOffset }
 import ./grid { Bin, Cell, Grid, Steps }
 import ./passes
 import ./power

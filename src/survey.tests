@@ -55,9 +55,11 @@ fn model_cell(
   readings: [DrawnReading],
   wind: Int,
   temperature: Int,
+  first: Minute,
+  last: Minute,
 ) -> Cell {
   var cell = Cell {}
-  for now in 0..=40 {
+  for now in first..=last {
     latest =
       readings.filter(each => each.at <= now < each.at + 10).max_by(each => each.at) else continue
     if latest.wind != wind or latest.temperature != temperature { continue }
@@ -70,34 +72,81 @@ fn model_cell(
   cell
 }
 
-test "matches a minute-by-minute model" (drawn: List<DrawnDetector>, logged: List<DrawnReading>) {
-  readings = Map.of(logged, each => (each.at, each)).values()
-  survey = survey_of(
-    drawn.map(
-      each => detector_of(
-        each.runs.map(((a, b)) => minutes(min(a, b), max(a, b))),
-        each.passes.map(pass => Int(pass)),
-      )
-    ),
-    readings.map(each => reading_at(each.at, Measure(each.wind), Measure(each.temperature))),
-  )
-
-  var expected = Map<(Int, Int), Cell>(), actual = Map<(Int, Int), Cell>()
+fn model_cells(
+  detectors: [DrawnDetector],
+  readings: [DrawnReading],
+  first: Minute = 0,
+  last: Minute = 40,
+) -> Map<(Int, Int), Cell> {
+  var cells = Map<(Int, Int), Cell>()
   for wind in 0..=3 {
     for temperature in 0..=3 {
-      cell = model_cell(drawn, readings, wind, temperature)
-      if cell != (Cell {}) { expected[(wind, temperature)] = cell }
+      cell = model_cell(detectors, readings, wind, temperature, first, last)
+      if cell != (Cell {}) { cells[(wind, temperature)] = cell }
     }
   }
 
-  if survey.tally(whole_steps) is some(tally) {
-    for wind, column in tally.grid.columns {
-      for row, cell in column {
-        temperature = tally.grid.temperatures.edge(row).to_int(:floor)
-        if cell != (Cell {}) { actual[(wind, temperature)] = cell }
-      }
+  cells
+}
+
+fn cells_of(totals: Grid) -> Map<(Int, Int), Cell> {
+  var cells = Map<(Int, Int), Cell>()
+  for wind, column in totals.columns {
+    for row, cell in column {
+      temperature = totals.temperatures.edge(row).to_int(:floor)
+      if cell != (Cell {}) { cells[(wind, temperature)] = cell }
     }
   }
 
-  expect actual == expected
+  cells
+}
+
+// The drawn minutes count from `start`.
+fn drawn_survey(detectors: [DrawnDetector], readings: [DrawnReading], start: Int = 0) -> Survey {
+  survey_of(
+    detectors.map(
+      each => detector_of(
+        each.runs.map(((a, b)) => minutes(start + min(a, b), start + max(a, b))),
+        each.passes.map(pass => start + pass),
+      )
+    ),
+    readings.map(
+      each => reading_at(start + each.at, Measure(each.wind), Measure(each.temperature))
+    ),
+  )
+}
+
+test "matches a minute-by-minute model" (drawn: List<DrawnDetector>, logged: List<DrawnReading>) {
+  readings = Map.of(logged, each => (each.at, each)).values()
+  actual = drawn_survey(drawn, readings).tally(whole_steps).map(tally => cells_of(tally.grid))
+  expect (actual else Map()) == model_cells(drawn, readings)
+}
+
+test "each month matches the model of its own minutes, on the whole survey's axes" (
+  drawn: List<DrawnDetector>,
+  logged: List<DrawnReading>,
+) {
+  // At UTC+11, January begins an hour after the epoch, which is the drawn minute 20.
+  readings = Map.of(logged, each => (each.at, each)).values()
+  survey = drawn_survey(drawn, readings, start: 40)
+  tally = survey.tally(whole_steps) else return
+  months = survey.by_month(tally.grid, 11)
+  expect cells_of(months[11]) == model_cells(drawn, readings, last: 19)
+  expect cells_of(months[0]) == model_cells(drawn, readings, first: 20)
+  expect months[1..11].all(month => cells_of(month).is_empty())
+  for month in months {
+    expect month.winds == tally.grid.winds and month.temperatures == tally.grid.temperatures
+  }
+}
+
+test "a reading that lasts two years gives each month the days of both" {
+  survey = Survey {
+    ..survey_of([detector_of([minutes(0, 730 * 1440)], [0, 365 * 1440])], []),
+    weather: Timeline([reading_at(0, 2, 15)], 24h * 730),
+  }
+
+  tally = survey.tally(whole_steps) else panic("monitored")
+  totals = survey.by_month(tally.grid, 0).map(month => month.total())
+  expect totals.map(total => total.hours() / 48) == [31, 28, 31, 30, 31, 30, 31, 31, 30, 31, 30, 31]
+  expect totals[11].passes == 2
 }
