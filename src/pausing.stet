@@ -72,6 +72,11 @@ pub spec fn Plan.is_cheapest_for(self, target: Target, totals: Grid) -> Bool {
   }
 }
 
+// The fewest of these passes that make up at least this share of them.
+pub fn passes_needed(passes: Size, share: Percent) -> i128 {
+  (i128(passes) * share.units + 999) / 1000
+}
+
 pub fn cheapest(totals: Grid, target: Target) -> Plan {
   claim result.is_true_of(totals)
 
@@ -93,7 +98,7 @@ pub fn cheapest(totals: Grid, target: Target) -> Plan {
   // If there are bats, rounding never leaves them all unprotected.
   claim if totals.passes() > 0 { result.covered > 0 and result.limits.wind_edge > 0 }
 
-  needed = (i128(totals.total().passes) * target.units + 999) / 1000
+  needed = passes_needed(totals.total().passes, target)
   all_plans(totals).filter(plan => plan.covered >= needed).min_by(plan => plan.rank())
     else panic("pausing in every cell covers every pass")
 }
