@@ -5,6 +5,8 @@ import ./schedule { Span }
 // January is 0. The same month of different years is one Month.
 pub type Month = Int where 0 <= it < 12
 
+pub const months: [Month; 12] = [0, 1, 2, 3, 4, 5, 6, 7, 8, 9, 10, 11]
+
 pub fn name(month: Month) -> Str { time.month_names[month] }
 
 // How many hours the local clock is ahead of UTC.

@@ -64,7 +64,7 @@ fn staircase(found: Findings, best: [Plan], layout: Layout) -> Html {
   for plan in best {
     (x, y) = layout.position(plan)
     path.add("H{px(x)}V{px(y)}")
-    tooltip = "{found.coverage(plan)} for {findings.energy(plan.lost)}: pause when {found.describe(plan.limits)}"
+    tooltip = "{findings.coverage(plan.covered, layout.matched)} for {findings.energy(plan.lost)}: pause when {found.describe(plan.limits)}"
     dots.push("<circle cx='{px(x)}' cy='{px(y)}' r='2.2'><title>{tooltip}</title></circle>\n")
   }
 
@@ -85,7 +85,7 @@ fn target_line(found: Findings) -> Html {
 
 fn chosen_point(found: Findings, layout: Layout) -> Html {
   (x, y) = layout.position(found.chosen)
-  words = "{found.coverage(found.chosen)} for {findings.energy(found.chosen.lost)}"
+  words = "{findings.coverage(found.chosen.covered, layout.matched)} for {findings.energy(found.chosen.lost)}"
 
   // The label stands at the foot of the point's line, where it's clear of the curve.
   baseline = plot.bottom() - 12

@@ -35,18 +35,19 @@ pub fn Findings.describe(self, limits: pausing.Limits) -> Text {
 }
 
 // This rounds down, so that coverage is never overstated.
-pub fn Findings.coverage(self, plan: Plan) -> Text {
-  percent(
-    Percent.from_ratio(100 * plan.covered, @total.passes, :down)
-      else panic("there are matched passes")
-  )
+pub fn coverage(covered: Size, passes: Size) -> Text {
+  percent(Percent.from_ratio(100 * covered, passes, :down) else panic("there are matched passes"))
 }
 
 pub fn Findings.outcome(self) -> Text? {
   if @total.passes == 0 { return none }
-  share = if @chosen.lost == 0 { 0.0 } else { 100 * F64(@chosen.lost) / F64(@total.energy) }
-  "That covers {@coverage(@chosen)} of matched passes (target {percent(@target)}) and loses "
-    + "{energy(@chosen.lost)}, {rounded(share)}% of the energy in the monitored time."
+  @outcome_of(@chosen.covered, @chosen.lost)
+}
+
+pub fn Findings.outcome_of(self, covered: Size, lost: Energy) -> Text {
+  share = if lost == 0 { 0.0 } else { 100 * F64(lost) / F64(@total.energy) }
+  "That covers {coverage(covered, @total.passes)} of matched passes (target {percent(@target)}) "
+    + "and loses {energy(lost)}, {rounded(share)}% of the energy in the monitored time."
 }
 
 pub fn Findings.accounting(self) -> Text {

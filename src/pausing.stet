@@ -10,6 +10,9 @@ pub type Target = Percent where 0 < it <= 100, "must be above 0 and at most 100"
 // another.
 pub data Limits { wind_edge: Size, temperature_edge: Size }
 
+// No wind is below calm.
+pub fn Limits.never_pause(self) -> Bool { @wind_edge == 0 }
+
 pub data Plan { limits: Limits, covered: Size, lost: Energy }
 
 spec fn Limits.are_on(self, totals: Grid) -> Bool {
