@@ -2,14 +2,17 @@
 import cli
 import io
 import system
+import ./calendar
 import ./findings { Findings }
 import ./grid
 import ./inputs
+import ./monthly_findings { MonthlyFindings }
 import ./passes
 import ./pausing
 import ./picture
 import ./survey { Survey }
 import ./weather
+import ./year_plan
 
 // Maps bat passes per listening hour by wind and temperature, and finds the cheapest limits for
 // pausing a turbine.
@@ -24,7 +27,12 @@ data Options {
   interval: weather.Interval = 10m,  // the longest that a weather reading lasts
   wind_step: grid.Step = 0.5,        // a cell's width in m/s
   temperature_step: grid.Step = 2,   // a cell's height in °C
+  monthly: Bool,                     // choose limits for each month
+  month_floor: year_plan.Floor?,     // percent of each month's passes to cover (0 by default)
+  utc_offset: calendar.UtcOffset?,   // hours that the months' clock is ahead of UTC (0 by default)
 }
+  where monthly or month_floor is none, "--month-floor needs --monthly",
+    monthly or utc_offset is none, "--utc-offset needs --monthly"
 
 Options is cli.Cli { out as "-o --out" }
 
@@ -65,8 +73,16 @@ fn run(options: Options) {
   tally = given.tally(grid.Steps { wind: options.wind_step, temperature: options.temperature_step })
     else fail Failure { message: "no detector was running while the weather was known" }
   found = Findings(tally, options.target)
-  io.save_or_print(options.out?.path(), add => add(picture.draw(found)))
-  io.print_error(found.summary())
+  (svg, summary) = if options.monthly {
+    months = given.by_month(found.tally.grid, options.utc_offset else 0)
+    monthly = MonthlyFindings(found, months, options.month_floor else 0)
+    (picture.draw(monthly.whole), monthly.summary())
+  } else {
+    (picture.draw(found), found.summary())
+  }
+
+  io.save_or_print(options.out?.path(), add => add(svg))
+  io.print_error(summary)
 }
 
 fn main() -> u8 {
