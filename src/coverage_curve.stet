@@ -41,10 +41,12 @@ pub fn draw(found: Findings) -> Html {
   ticks = List.filled_by(6, at => Tick { share: F64(at) / 5, text: "{20 * at}%" })
 
   var svg = Html.join(ticks.map(tick => level_line(tick.share, "#e6e9ed")))
-  svg.add(plot.axes("Best coverage for the energy lost", layout.energy_scale(), Scale {
-    name: "Matched passes covered",
-    ticks,
-  }))
+  svg.add(
+    plot.axes(plot.heading("Best coverage for the energy lost"), layout.energy_scale(), Scale {
+      name: "Matched passes covered",
+      ticks,
+    })
+  )
 
   if found.total.passes == 0 {
     svg.add(label(plot.x(0.5), plot.y(0.5), "No matched passes", :middle, 14))

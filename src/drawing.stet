@@ -57,10 +57,19 @@ pub data Tick { share: F64, text: Text }
 
 pub data Scale { name: Text, ticks: List<Tick> }
 
+pub fn Frame.heading(self, words: Str) -> Html {
+  bold(label(@left, @top - 14, words, size: 14, fill: ink))
+}
+
+pub fn Frame.heading_with_note(self, words: Str, note: Str) -> Html {
+  raised = Frame { ..self, top: @top - 19 }
+  Html.join([raised.heading(words), label(@left, @top - 14, note, size: 14, fill: accent)])
+}
+
 // Draws a chart's border, with its heading above and its scales below and to the left.
-pub fn Frame.axes(self, heading: Str, across: Scale, up: Scale) -> Html {
+pub fn Frame.axes(self, heading: Html, across: Scale, up: Scale) -> Html {
   var svg = @outlined(muted, 1)
-  svg.add(bold(label(@left, @top - 14, heading, size: 14, fill: ink)))
+  svg.add(heading)
   for tick in across.ticks {
     x = @x(tick.share)
     svg.add(line(x, @bottom(), x, @bottom() + 5, muted))

@@ -3,9 +3,11 @@ import markup
 import ./drawing { Frame, Scale, Tick, accent, ink, label, muted, px }
 import ./findings { Findings }
 import ./grid { Activity, Axis, Cell, Grid }
+import ./pausing { Limits }
 import ./weather
 
-const plot = Frame { left: 80, top: 150, width: 690, height: 420 }
+// Where the whole survey's map goes. Each month's is the same size.
+pub const whole_plot = Frame { left: 80, top: 150, width: 690, height: 420 }
 
 const shades: [Literal; 7] = [
   "#fdf0b0", "#fdd27e", "#fba55f", "#ee7151", "#c94160", "#8b2470", "#45145e",
@@ -14,7 +16,7 @@ const shades: [Literal; 7] = [
 const first_dark_shade = 4
 
 // The shades of the rates, which change at round numbers.
-data Palette { lowest_position: Int }
+pub type Palette { lowest_position: Int }
 
 // One pass in a few minutes makes a huge rate, which says little.
 fn is_brief(cell: Cell) -> Bool { cell.hours() < 1 }
@@ -26,8 +28,10 @@ fn highest_rate(cells: [Cell]) -> F64? {
 }
 
 // Brief cells set the scale only if no others have bats, since they could wash out all the rest.
-fn Palette.new(totals: Grid) -> Palette {
-  cells = totals.columns.flat_map(column => column.filter(cell => cell.passes > 0))
+pub fn Palette.new(maps: [Grid]) -> Palette {
+  cells = maps.flat_map(
+    totals => totals.columns.flat_map(column => column.filter(cell => cell.passes > 0))
+  )
   highest = highest_rate(cells.filter(cell => not is_brief(cell))) else highest_rate(cells) else 10
   Palette { lowest_position: drawing.round_position(highest) - shades.size }
 }
@@ -44,47 +48,57 @@ fn Palette.fill(self, activity: Activity) -> Literal {
   }
 }
 
-const hatching: Html = """
+// A picture defines this once, for all its maps.
+pub const hatching: Html = """
   <defs><pattern id='hatching' width='6' height='6' patternUnits='userSpaceOnUse' patternTransform='rotate(45)'>
     <line x1='3' y1='0' x2='3' y2='6' stroke='#b9bec6'/>
   </pattern></defs>
   """
 
 pub fn draw(found: Findings) -> Html {
-  totals = found.tally.grid
-  palette = Palette(totals)
+  palette = Palette([found.tally.grid])
+  heading = whole_plot.heading("Passes per listening hour")
+  var svg = Html.join([hatching, chart(whole_plot, heading, found.tally.grid, palette)])
+  if found.total.passes > 0 {
+    svg.add("<g id='paused'>{paused_area(whole_plot, found.tally.grid, found.chosen.limits)}</g>")
+  }
 
+  svg.add(legend(palette, top: whole_plot.bottom() + 62))
+  svg
+}
+
+// Draws the cells and the axes.
+pub fn chart(plot: Frame, heading: Html, totals: Grid, palette: Palette) -> Html {
   // The hatching shows wherever no cell is drawn over it.
-  var svg = Html.join([hatching, plot.filled(palette.fill(:never_monitored))])
+  var svg = plot.filled(palette.fill(:never_monitored))
   for column, cells in totals.columns {
     for row, cell in cells {
       if cell.activity() is not :never_monitored {
-        svg.add(draw_cell(totals, column, row, palette))
+        svg.add(draw_cell(plot, totals, column, row, palette))
       }
     }
   }
 
   svg.add(
     plot.axes(
-      "Passes per listening hour",
+      heading,
       scale(totals.winds, "Wind speed (m/s)"),
       scale(totals.temperatures, "Temperature (°C)"),
     )
   )
-  if found.total.passes > 0 {
-    limits = found.chosen.limits
-    paused = area(totals, 0, limits.wind_edge, limits.temperature_edge, totals.temperatures.bands)
-    svg.add("<g id='paused'>{outline(paused)}</g>")
-  }
-
-  svg.add(legend(palette))
   svg
+}
+
+pub fn paused_area(plot: Frame, totals: Grid, limits: Limits) -> Html {
+  outline(
+    area(plot, totals, 0, limits.wind_edge, limits.temperature_edge, totals.temperatures.bands)
+  )
 }
 
 fn share(axis: Axis, edge: Int) -> F64 { F64(edge) / F64(axis.bands) }
 
 // Returns the rectangle between these edges of the grid.
-fn area(totals: Grid, calm: Int, windy: Int, cold: Int, warm: Int) -> Frame {
+fn area(plot: Frame, totals: Grid, calm: Int, windy: Int, cold: Int, warm: Int) -> Frame {
   Frame {
     left: plot.x(share(totals.winds, calm)),
     top: plot.y(share(totals.temperatures, warm)),
@@ -93,9 +107,9 @@ fn area(totals: Grid, calm: Int, windy: Int, cold: Int, warm: Int) -> Frame {
   }
 }
 
-fn draw_cell(totals: Grid, column: Int, row: Int, palette: Palette) -> Html {
+fn draw_cell(plot: Frame, totals: Grid, column: Int, row: Int, palette: Palette) -> Html {
   cell = totals.columns[column][row]
-  frame = area(totals, column, column + 1, row, row + 1)
+  frame = area(plot, totals, column, column + 1, row, row + 1)
   var svg: Html =
     "<g shape-rendering='crispEdges'>{frame.filled(palette.fill(cell.activity()))}</g>"
   if min(frame.width, frame.height) >= 8 { svg.add(frame.outlined("white", 0.6)) }
@@ -154,23 +168,24 @@ fn scale(axis: Axis, name: Str) -> Scale {
   Scale { name, ticks }
 }
 
-fn swatch(offset: F64, width: F64 = 20) -> Frame {
-  Frame { left: plot.left + offset, top: plot.bottom() + 62, width, height: 16 }
+fn swatch(top: F64, offset: F64, width: F64 = 20) -> Frame {
+  Frame { left: whole_plot.left + offset, top, width, height: 16 }
 }
 
 fn caption(frame: Frame, words: Str) -> Html { label(frame.right() + 8, frame.bottom() - 4, words) }
 
-fn legend(palette: Palette) -> Html {
+pub fn legend(palette: Palette, top: F64) -> Html {
   var svg: Html = ""
   for shade, fill in shades {
-    frame = swatch(36 * F64(shade), width: 36)
+    frame = swatch(top, 36 * F64(shade), width: 36)
     svg.add(frame.filled(fill))
     threshold: Text = if shade == 0 { ">0" } else { findings.rounded(palette.threshold(shade)) }
     svg.add(label(frame.left, frame.bottom() + 14, threshold, :middle, 11))
     if shade == shades.size - 1 { svg.add(caption(frame, "Passes per hour")) }
   }
 
-  (quiet, unknown, brief, paused) = (swatch(395), swatch(570), swatch(725), swatch(910))
+  (quiet, unknown, brief, paused) =
+    (swatch(top, 395), swatch(top, 570), swatch(top, 725), swatch(top, 910))
   Html.join([
     svg,
     quiet.filled(palette.fill(:no_bats)),

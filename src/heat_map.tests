@@ -49,8 +49,8 @@ test "nothing is outlined if there are no passes" {
 
 test "a brief cell is marked, and doesn't set the scale" {
   steady = heard(6, 2h)
-  expect Palette(grid_of([(0, 0, steady), (1, 0, heard(1, 2s))]))
-    == Palette(grid_of([(0, 0, steady)]))
+  expect Palette([grid_of([(0, 0, steady), (1, 0, heard(1, 2s))])])
+    == Palette([grid_of([(0, 0, steady)])])
   expect svg_of([(0, 0, heard(1, 59m))]).count("<circle")
     == svg_of([(0, 0, heard(1, 1h))]).count("<circle") + 1
 }

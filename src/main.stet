@@ -7,6 +7,7 @@ import ./findings { Findings }
 import ./grid
 import ./inputs
 import ./monthly_findings { MonthlyFindings }
+import ./monthly_picture
 import ./passes
 import ./pausing
 import ./picture
@@ -76,7 +77,7 @@ fn run(options: Options) {
   (svg, summary) = if options.monthly {
     months = given.by_month(found.tally.grid, options.utc_offset else 0)
     monthly = MonthlyFindings(found, months, options.month_floor else 0)
-    (picture.draw(monthly.whole), monthly.summary())
+    (monthly_picture.draw(monthly), monthly.summary())
   } else {
     (picture.draw(found), found.summary())
   }

@@ -2,7 +2,7 @@ import ./drawing { Frame }
 import ./grid { Cell, Grid, Steps }
 import ./pausing { Target }
 import ./survey { Tally }
-import ./viewer { Chart, Page, is_near, number_in }
+import ./viewer { Page, coincide, is_near, legend_shades, microjoules_in_unit, number_in, place_on }
 import ./weather { Conditions, Measure }
 
 data Entry { conditions: Conditions, passes: u32, listening_micros: u64, energy: u64 }
@@ -75,24 +75,6 @@ fn Sample.findings(self) -> Findings {
 
 const map_heading = "Passes per listening hour"
 
-// Returns where the heat map's axes put the weather between two winds and two temperatures.
-fn place_on(map: Chart, calm: Measure, windy: Measure, cold: Measure, warm: Measure) -> Frame {
-  (left, top) = (map.across.pixel(F64(calm)), map.up.pixel(F64(warm)))
-  Frame {
-    left,
-    top,
-    width: map.across.pixel(F64(windy)) - left,
-    height: map.up.pixel(F64(cold)) - top,
-  }
-}
-
-fn coincide(one: Frame, other: Frame) -> Bool {
-  is_near(one.left, other.left)
-    and is_near(one.top, other.top)
-    and is_near(one.width, other.width)
-    and is_near(one.height, other.height)
-}
-
 test "read against the axes, the outline shows the chosen limits" (sample: Sample) {
   found = sample.findings()
   page = Page(draw(found))
@@ -115,14 +97,6 @@ test "read against the axes, the outline shows the chosen limits" (sample: Sampl
       "Pause when wind is below {F64(wind)} m/s and temperature is at least {F64(temperature)} °C."
     expect page.all("text").any(each => each.text == advice)
   }
-}
-
-// Returns each shade in the legend, with the rate that's written below its left edge.
-fn legend_shades(page: Page) -> List<(F64, Text?)> {
-  darkest = page.swatch("Passes per hour").frame()
-  row = Frame { left: 0, top: darkest.bottom(), width: darkest.right(), height: 20 }
-  page.labels_in(row)
-    .map(each => (number_in(each.text), page.fill_at(each.number("x") + 1, darkest.top + 1)))
 }
 
 test "read against the axes and the legend, each cell shows its own activity" (sample: Sample) {
@@ -220,14 +194,6 @@ test "read against the axes, the curve shows each plan's coverage and cost" (sam
     else panic("there's no target line")
   expect is_near(page.elements[dashed + 1].number("y1"), curve.up.pixel(F64(sample.target)))
   expect page.labels_in(curve.frame).any(each => each.text == "Target {F64(sample.target)}%")
-}
-
-fn microjoules_in_unit(axis_name: Str) -> F64 {
-  match axis_name {
-    "Lost energy (kWh)" => 3.6e12
-    "Lost energy (MWh)" => 3.6e15
-    else => panic("the axis has no unit of energy")
-  }
 }
 
 test "the picture shows each line of the summary" {

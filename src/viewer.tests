@@ -1,6 +1,7 @@
 // Reads an SVG as a person would: by what's painted where, and by the words beside it. It knows
 // none of the drawing code's colors, ids or positions.
 import ./drawing { Frame }
+import ./weather { Measure }
 
 // An opening tag, with the text that follows it.
 pub data Element { name: Text, attributes: Map<Text, Text>, text: Text }
@@ -114,7 +115,7 @@ pub data Chart { frame: Frame, across: Ruler, up: Ruler }
 // Finds the chart below a heading, and reads its axes from their tick marks.
 pub fn Page.chart(self, heading: Str) -> Chart {
   title = @label(heading)
-  (x, y) = (title.number("x") + 1, title.number("y") + 20)
+  (x, y) = (title.number("x") + 1, title.number("y") + 40)
   border = @all("rect")
       .filter(each => each.has("fill", "none") and is_inside(x, y, each.frame()))
       .max_by(each => each.number("width") * each.number("height"))
@@ -145,5 +146,39 @@ pub fn Page.chart(self, heading: Str) -> Chart {
     frame,
     across: Ruler { name: below[0].text, ticks: across },
     up: Ruler { name: beside[0].text, ticks: up },
+  }
+}
+
+// Returns where the heat map's axes put the weather between two winds and two temperatures.
+pub fn place_on(map: Chart, calm: Measure, windy: Measure, cold: Measure, warm: Measure) -> Frame {
+  (left, top) = (map.across.pixel(F64(calm)), map.up.pixel(F64(warm)))
+  Frame {
+    left,
+    top,
+    width: map.across.pixel(F64(windy)) - left,
+    height: map.up.pixel(F64(cold)) - top,
+  }
+}
+
+pub fn coincide(one: Frame, other: Frame) -> Bool {
+  is_near(one.left, other.left)
+    and is_near(one.top, other.top)
+    and is_near(one.width, other.width)
+    and is_near(one.height, other.height)
+}
+
+// Returns each shade in the legend, with the rate that's written below its left edge.
+pub fn legend_shades(page: Page) -> List<(F64, Text?)> {
+  darkest = page.swatch("Passes per hour").frame()
+  row = Frame { left: 0, top: darkest.bottom(), width: darkest.right(), height: 20 }
+  page.labels_in(row)
+    .map(each => (number_in(each.text), page.fill_at(each.number("x") + 1, darkest.top + 1)))
+}
+
+pub fn microjoules_in_unit(axis_name: Str) -> F64 {
+  match axis_name {
+    "Lost energy (kWh)" => 3.6e12
+    "Lost energy (MWh)" => 3.6e15
+    else => panic("the axis has no unit of energy")
   }
 }

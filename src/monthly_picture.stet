@@ -1,0 +1,55 @@
+// Lays out the SVG for monthly limits. It grows by rows, so that no map has to shrink.
+import markup
+import ./calendar { Month }
+import ./drawing { Frame, ink, label }
+import ./heat_map { Palette, whole_plot }
+import ./monthly_findings { MonthlyFindings }
+import ./picture { margin }
+
+// The header has the title, up to four lines of the summary and the legend.
+const header_height = 205
+
+// A panel has room for one chart, with its heading and its scales.
+const panel_width = 800
+const panel_height = 540
+const panels_per_row = 2
+
+fn plot_of(panel: Int) -> Frame {
+  Frame {
+    ..whole_plot,
+    left: F64(panel % panels_per_row * panel_width) + whole_plot.left,
+    top: F64(header_height + panel / panels_per_row * panel_height) + 56,
+  }
+}
+
+pub fn draw(found: MonthlyFindings) -> Text {
+  var body = heat_map.hatching
+  for at, words in [found.whole.accounting()] + found.conclusions() {
+    body.add(label(margin, F64(72 + 22 * at), words, size: 14, fill: ink))
+  }
+
+  palette = Palette(found.months)
+  body.add(heat_map.legend(palette, top: 160))
+  months = found.monitored()
+  for panel, month in months { body.add(month_map(plot_of(panel), found, month, palette)) }
+
+  height = header_height + months.size.ceil_div(panels_per_row) * panel_height
+  picture.page(panels_per_row * panel_width, height, found.summary(), body)
+}
+
+fn month_map(plot: Frame, found: MonthlyFindings, month: Month, palette: Palette) -> Html {
+  heading = if found.whole.total.passes == 0 {
+    plot.heading(calendar.name(month))
+  } else {
+    plot.heading_with_note(found.advice(month), found.coverage_and_cost(month))
+  }
+
+  totals = found.months[month]
+  limits = found.chosen.plans[month].limits
+  var svg = heat_map.chart(plot, heading, totals, palette)
+  if not limits.never_pause() {
+    svg.add("<g class='paused'>{heat_map.paused_area(plot, totals, limits)}</g>")
+  }
+
+  svg
+}

@@ -1,0 +1,122 @@
+import ./pausing { Target }
+import ./sample_year { Night, findings_of }
+import ./viewer { Chart, Element, Page, coincide, is_inside, legend_shades, place_on }
+import ./year_plan { Floor }
+
+type Nights = List<Night> where 1 <= it.size <= 8
+data Sample { nights: Nights, target: Target, floor: Floor? }
+
+fn Sample.findings(self) -> MonthlyFindings { findings_of(@nights, @target, @floor else 0) }
+
+fn heading_of(page: Page, month: Month) -> Element? {
+  page.elements.first_where(
+    each => each.name == "text" and each.text.starts_with(calendar.name(month))
+  )
+}
+
+fn map_of(page: Page, month: Month) -> Chart? { page.chart((try heading_of(page, month)).text) }
+
+test "read against its axes and the one legend, each map shows its own month" (sample: Sample) {
+  found = sample.findings()
+  page = Page(draw(found))
+  never_monitored = page.fill_of(page.swatch("Never monitored").frame())
+  no_bats = page.fill_of(page.swatch("Monitored, no bats").frame())
+  shades = legend_shades(page)
+  (winds, temperatures) = (found.whole.tally.grid.winds, found.whole.tally.grid.temperatures)
+  for month in calendar.months {
+    nights = sample.nights.filter(each => each.month == month)
+    expect (heading_of(page, month) is none) == nights.is_empty()
+    map = map_of(page, month) else continue
+    warmest = temperatures.edge(temperatures.bands)
+    expect coincide(
+      map.frame,
+      place_on(map, 0, winds.edge(winds.bands), temperatures.edge(0), warmest),
+    )
+    for column in 0..winds.bands {
+      for row in 0..temperatures.bands {
+        (calm, windy) = (winds.edge(column), winds.edge(column + 1))
+        (cold, warm) = (temperatures.edge(row), temperatures.edge(row + 1))
+        place = place_on(map, calm, windy, cold, warm)
+        own = nights.filter(each => {
+          seen = each.conditions()
+          calm <= seen.wind < windy and cold <= seen.temperature < warm
+        })
+
+        if own.is_empty() {
+          expect page.fill_of(place) == never_monitored
+          continue
+        }
+
+        minutes = own.sum(each => Int(each.minutes))
+        rate = F64(60 * own.sum(each => Int(each.passes))) / F64(minutes)
+        shade = shades.last_where(each => each.0 <= rate) else panic("the first is from 0")
+        expect page.fill_of(place) == if rate == 0 { no_bats } else { shade.1 }
+        expect page.has_dot_in(place) == (minutes < 60)
+      }
+    }
+  }
+}
+
+test "read against its axes, each month that pauses has its own outline" (sample: Sample) {
+  found = sample.findings()
+  page = Page(draw(found))
+  key = page.swatch("Blades paused")
+  color = key.attributes.get("stroke") else panic("the key has no outline")
+  outlines = page.all("rect").filter(each => each.has("stroke", color) and each != key)
+  paused = calendar.months.filter(month => found.chosen.plans[month].covered > 0)
+  expect outlines.size == paused.size
+  for at, month in paused {
+    map = map_of(page, month) else panic("it was monitored")
+    (totals, limits) = (found.whole.tally.grid, found.chosen.plans[month].limits)
+    wind = totals.winds.edge(limits.wind_edge)
+    temperature = totals.temperatures.edge(limits.temperature_edge)
+    warmest = totals.temperatures.edge(totals.temperatures.bands)
+    expect coincide(outlines[at].frame(), place_on(map, 0, wind, temperature, warmest))
+  }
+}
+
+fn words_above(page: Page, month: Month) -> List<Text> {
+  frame = (map_of(page, month) else panic("it was monitored")).frame
+  page.labels_in(Frame { ..frame, top: frame.top - 50, height: 45 }).map(each => each.text)
+}
+
+const summer = [
+  Night { month: 5, passes: 0 },
+  Night { month: 6, passes: 900, minutes: 60 },
+  Night { month: 7, passes: 1 },
+]
+
+test "a map is headed by its month's name, limits, coverage and cost, and has its own hover text" {
+  page = Page(draw(findings_of(summer)))
+  expect words_above(page, 5) == ["June: no pause", "0 passes, 0 kWh"]
+  expect words_above(page, 6) == [
+    "July: pause when wind is below 4 m/s and temperature is at least 10 °C",
+    "100% of 900 passes, 10 kWh",
+  ]
+  expect words_above(page, 7) == ["August: no pause", "0% of 1 pass, 0 kWh"]
+  expect page.all("title").map(each => each.text).filter(text => text.contains("m/s")) == [
+    "2 to 4 m/s, 10 to 15 °C: 0 passes in 10 h",
+    "2 to 4 m/s, 10 to 15 °C: 900 passes in 1 h",
+    "2 to 4 m/s, 10 to 15 °C: 1 pass in 10 h",
+  ]
+}
+
+test "the color scale reaches the busiest month's rate, and the hatching is defined once" {
+  page = Page(draw(findings_of(summer)))
+  expect legend_shades(page).map(each => each.0) == [0, 10, 20, 50, 100, 200, 500]
+  expect page.all("pattern").size == 1
+}
+
+test "the picture shows the summary's other lines" {
+  found = findings_of(summer)
+  shown = Page(draw(found)).all("text").map(each => each.text)
+  expect found.summary().lines().map(line => shown.has(line))
+    == [true, false, false, false, true, true, true]
+}
+
+test "with no matched passes, the maps have just their names" {
+  found = findings_of([Night { month: 2, passes: 0 }, Night { month: 3, passes: 0 }])
+  page = Page(draw(found))
+  expect words_above(page, 2) == ["March"] and words_above(page, 3) == ["April"]
+  expect found.summary().lines().all(line => page.all("text").any(each => each.text == line))
+}
