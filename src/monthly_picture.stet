@@ -1,6 +1,7 @@
 // Lays out the SVG for monthly limits. It grows by rows, so that no map has to shrink.
 import markup
 import ./calendar { Month }
+import ./coverage_curve
 import ./drawing { Frame, ink, label }
 import ./heat_map { Palette, whole_plot }
 import ./monthly_findings { MonthlyFindings }
@@ -30,10 +31,13 @@ pub fn draw(found: MonthlyFindings) -> Text {
 
   palette = Palette(found.months)
   body.add(heat_map.legend(palette, top: 160))
-  months = found.monitored()
-  for panel, month in months { body.add(month_map(plot_of(panel), found, month, palette)) }
 
-  height = header_height + months.size.ceil_div(panels_per_row) * panel_height
+  // The curve comes first, and leaves room beside it for its target's label.
+  body.add(coverage_curve.draw_monthly(Frame { ..plot_of(0), width: 605 }, found))
+  months = found.monitored()
+  for at, month in months { body.add(month_map(plot_of(at + 1), found, month, palette)) }
+
+  height = header_height + (months.size + 1).ceil_div(panels_per_row) * panel_height
   picture.page(panels_per_row * panel_width, height, found.summary(), body)
 }
 

@@ -1,6 +1,6 @@
 import ./pausing { Target }
 import ./sample_year { Night, findings_of }
-import ./viewer { Chart, Element, Page, coincide, is_inside, legend_shades, place_on }
+import ./viewer { Chart, Element, Page, coincide, is_inside, is_near, legend_shades, place_on }
 import ./year_plan { Floor }
 
 type Nights = List<Night> where 1 <= it.size <= 8
@@ -114,9 +114,83 @@ test "the picture shows the summary's other lines" {
     == [true, false, false, false, true, true, true]
 }
 
-test "with no matched passes, the maps have just their names" {
+test "with no matched passes, the maps have just their names, and there's no curve" {
   found = findings_of([Night { month: 2, passes: 0 }, Night { month: 3, passes: 0 }])
   page = Page(draw(found))
   expect words_above(page, 2) == ["March"] and words_above(page, 3) == ["April"]
+  expect page.all("path").is_empty() and not page.has_dot_in(page.chart(curve_heading).frame)
   expect found.summary().lines().all(line => page.all("text").any(each => each.text == line))
+}
+
+const curve_heading = "The cheapest schedule for each target"
+
+test "read against the axes, the curve shows each schedule's coverage and cost" (sample: Sample) {
+  found = sample.findings()
+  if found.whole.total.passes == 0 { return }
+  page = Page(draw(found))
+  curve = page.chart(curve_heading)
+  unit = viewer.microjoules_in_unit(curve.across.name)
+  marks =
+    page.all("circle").filter(each => is_inside(each.number("cx"), each.number("cy"), curve.frame))
+  expect marks.size == found.curve.size + 1 and marks[found.curve.size].has("id", "chosen")
+  for at, year in found.curve + [found.chosen] {
+    share = F64(year.covered) / F64(found.whole.total.passes)
+    expect is_near(marks[at].number("cx"), curve.across.pixel(F64(year.lost) / unit))
+    expect is_near(marks[at].number("cy"), curve.up.pixel(100 * share))
+  }
+}
+
+test "hovering gives each point's coverage and cost, even on the chosen one's mark" {
+  titles = Page(draw(findings_of(summer))).all("title").map(each => each.text)
+  expect titles.filter(text => text.contains("%"))
+    == ["99.8% for 10 kWh", "100% for 20 kWh", "99.8% for 10 kWh"]
+}
+
+// Allows more for each letter than Helvetica needs.
+fn space_for(text: Element) -> Frame {
+  size = text.number("font-size")
+  width = 0.6 * size * F64(text.text.char_count())
+  before = if text.has("text-anchor", "start") {
+    0.0
+  } else if text.has("text-anchor", "end") {
+    width
+  } else {
+    width / 2
+  }
+
+  (left, top) = (text.number("x") - before, text.number("y") - 0.8 * size)
+
+  // An upright name is placed before it's turned.
+  if text.number("x") < 0 {
+    return Frame { left: top, top: -left - width, width: size, height: width }
+  }
+
+  Frame { left, top, width, height: size }
+}
+
+fn overlap(one: Frame, other: Frame) -> Bool {
+  one.left < other.right()
+    and other.left < one.right()
+    and one.top < other.bottom()
+    and other.top < one.bottom()
+}
+
+test "from one month to twelve, no labels or charts overlap or leave the page" {
+  months = calendar.months[..each(1..=12)]
+  target: Target = each(0.1, 100)
+  nights = months.map(month => Night { month, wind: month, passes: 60_000, kwh: 65_000 })
+  page = Page(draw(findings_of(nights, target, floor: 50)))
+  maps = months.filter_map(month => map_of(page, month)).map(map => map.frame)
+
+  // The rates that are written in the cells are the only labels inside a chart.
+  labels = page.all("text").filter(each => each.text != "6000").map(space_for)
+  parts = labels + maps + [page.chart(curve_heading).frame]
+  root = page.elements[0]
+  expect maps.size == months.size
+  expect root.has("viewBox", "0 0 {root.number("width")} {root.number("height")}")
+  for at, part in parts {
+    expect part.left >= 0 and part.right() <= root.number("width")
+    expect part.top >= 0 and part.bottom() <= root.number("height")
+    expect not parts[..at].any(earlier => overlap(earlier, part))
+  }
 }
