@@ -26,3 +26,9 @@ END
   --wind-step 0.1 --temperature-step 0.1 --interval 50000000h > map.svg 2> summary \
   || { cat summary; exit 1; }
 grep -q 'below 120.1 m/s and temperature is at least -90 °C' summary || { cat summary; exit 1; }
+
+# The first click is before January's noon, so both are in December.
+"$PROGRAM" --clicks clicks.csv --runs runs.csv --weather weather.csv --power power.csv \
+  --wind-step 0.1 --temperature-step 0.1 --interval 50000000h --monthly > map.svg 2> summary \
+  || { cat summary; exit 1; }
+grep -q '^December: .* 120.1 m/s .* -90 °C (100% of 2 passes' summary || { cat summary; exit 1; }
