@@ -17,6 +17,10 @@ pub fn MonthlyFindings.new(
   take months: List<Grid>,
   floor: Floor,
 ) -> MonthlyFindings {
+  // What's reported comes from these months, this target and this floor.
+  claim result.whole == old whole and result.months == old months
+  claim result.chosen.is_cheapest_for(result.whole.target, result.months, floor)
+
   shortlist = Shortlist(months, floor)
   targets = List.filled_by(100, at => Percent(at + 1)) + [whole.target]
   var curve = targets.sorted().map(target => shortlist.cheapest(target))

@@ -47,14 +47,14 @@ spec fn Limits.meet(self, target: Target, totals: Grid) -> Bool {
   @passes_covered(totals) * 1000 >= totals.passes() * target.units
 }
 
-spec fn Plan.is_true_of(self, totals: Grid) -> Bool {
+pub spec fn Plan.is_true_of(self, totals: Grid) -> Bool {
   @limits.are_on(totals)
     and @covered == @limits.passes_covered(totals)
     and @lost == @limits.energy_lost(totals)
 }
 
 // Among equally cheap plans, the best covers the most passes, and then has the narrowest limits.
-spec fn Plan.beats(self, other: Plan) -> Bool {
+pub spec fn Plan.beats(self, other: Plan) -> Bool {
   if @lost != other.lost { return @lost < other.lost }
   if @covered != other.covered { return @covered > other.covered }
   if @limits.wind_edge != other.limits.wind_edge {
@@ -75,8 +75,15 @@ pub spec fn Plan.is_cheapest_for(self, target: Target, totals: Grid) -> Bool {
   }
 }
 
+pub spec fn is_share(covered: Int, passes: Int, share: Percent) -> Bool {
+  covered * 1000 >= passes * share.units
+}
+
 // The fewest of these passes that make up at least this share of them.
 pub fn passes_needed(passes: Size, share: Percent) -> i128 {
+  require share >= 0
+  claim is_share(result, passes, share) and not is_share(result - 1, passes, share)
+
   (i128(passes) * share.units + 999) / 1000
 }
 
@@ -113,7 +120,7 @@ spec fn are_rising(plans: [Plan]) -> Bool {
 }
 
 // Whether one of these plans covers as much for no more energy, and wouldn't lose a tie.
-spec fn Plan.is_matched_in(self, plans: [Plan]) -> Bool {
+pub spec fn Plan.is_matched_in(self, plans: [Plan]) -> Bool {
   any other in plans { other.covered >= @covered and not @beats(other) }
 }
 
