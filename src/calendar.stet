@@ -19,6 +19,8 @@ const days_in_400_years = 146_097
 data Position { month: Month, time_left: Duration }
 
 fn position_of(moment: Moment, offset: UtcOffset) -> Position {
+  claim result.time_left > 0s
+
   // On this clock, each day starts at local noon.
   micros = moment.micros() + (offset - 12) * micros_per_hour
 
@@ -37,8 +39,14 @@ pub data Part { month: Month, span: Span }
 
 // Cuts a span wherever a month begins.
 pub fn split(span: Span, offset: UtcOffset) -> List<Part> {
+  // No time is lost, or counted twice.
+  claim result.sum(part => part.span.length().micros()) == span.length().micros()
+
   var parts = List<Part>(), start = span.start
   while start < span.end {
+    invariant span.start <= start <= span.end
+    invariant parts.sum(part => part.span.length().micros()) == (start - span.start).micros()
+
     position = position_of(start, offset)
     end = min(start + position.time_left, span.end)
     parts.push(Part { month: position.month, span: Span { start, end } })

@@ -154,6 +154,9 @@ pub fn Grid.covering(seen: [Conditions], steps: Steps) -> Grid? {
 
 // Returns a grid that has the same axes, and nothing in its cells.
 pub fn Grid.emptied(self) -> Grid {
+  claim result.winds == @winds and result.temperatures == @temperatures
+  claim result.every_cell((cell, _) => cell == (Cell {}))
+
   Grid { ..self, columns: List.filled(@winds.bands, List.filled(@temperatures.bands, Cell {})) }
 }
 

@@ -1,4 +1,5 @@
-// Lemmas that tie listening time to the moments at which a detector ran.
+// Lemmas that tie listening time to the moments at which a detector ran, and terms for the proof
+// that the months add up.
 part of survey
 
 spec fn Survey.has_consistent_totals(self, bin: Bin) -> Bool {
@@ -41,3 +42,21 @@ proof fn listening_takes_time(bin: Bin, running: Schedule, timeline: Timeline) {
       }
   }
 }
+
+// Whether, in each cell, the months together have gained the amounts for that cell's weather.
+spec fn have_gained(months: [Grid], before: [Grid], gain: fn(Bin) -> Amounts) -> Bool {
+  before.size == 12
+    and have_axes_of(months, before[0])
+    and every column in 0..before[0].winds.bands {
+      every row in 0..before[0].temperatures.bands {
+        (was, more) = (combined(before, column, row), gain(before[0].bin(column, row)))
+        combined(months, column, row) == Amounts {
+          passes: was.passes + more.passes,
+          listening_micros: was.listening_micros + more.listening_micros,
+          energy: was.energy + more.energy,
+        }
+      }
+    }
+}
+
+spec fn share_axes(months: [Grid]) -> Bool { months.size == 12 and have_axes_of(months, months[0]) }
