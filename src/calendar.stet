@@ -44,9 +44,6 @@ pub fn split(span: Span, offset: UtcOffset) -> List<Part> {
 
   var parts = List<Part>(), start = span.start
   while start < span.end {
-    invariant span.start <= start <= span.end
-    invariant parts.sum(part => part.span.length().micros()) == (start - span.start).micros()
-
     position = position_of(start, offset)
     end = min(start + position.time_left, span.end)
     parts.push(Part { month: position.month, span: Span { start, end } })

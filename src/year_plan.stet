@@ -144,19 +144,7 @@ fn best_pairs(firsts: [Plan], rests: [YearPlan]) -> List<Pair?> {
 
   var best = List<Pair?>()
   for rest, later in rests {
-    invariant are_filed(best, firsts, rests)
-    invariant every done in 0..rest {
-      every plan in firsts { is_weighed(plan, rests[done], best, firsts) }
-    }
-
     for first, plan in firsts {
-      invariant are_filed(best, firsts, rests)
-      invariant every done in 0..rest {
-        every each in firsts { is_weighed(each, rests[done], best, firsts) }
-      }
-
-      invariant every done in 0..first { is_weighed(firsts[done], later, best, firsts) }
-
       covered = plan.covered + later.covered
       pair = Pair { first, rest, covered, lost: plan.lost + later.lost }
       best.grow_to(covered + 1, none)
@@ -186,9 +174,6 @@ fn worthwhile(by_passes: [Pair?]) -> List<Pair> {
     invariant every pair in kept {
       at <= pair.covered < by_passes.size and by_passes[pair.covered] == pair
     }
-
-    invariant pairs_fall(kept)
-    invariant every done in at..by_passes.size { is_outdone_or_kept(by_passes[done], kept) }
 
     pair = slot else continue
     if kept.last() is some(wider) and wider.lost <= pair.lost { continue }

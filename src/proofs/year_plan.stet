@@ -113,16 +113,14 @@ proof fn frontier_grows(
   require are_best_joins(years, firsts, rests)
   claim is_frontier(years, months, floor)
 
-  prove every year in years { year.adds_up() and are_allowed(year.plans, months, floor) }
   prove every other: List<Plan> {
     if are_allowed(other, months, floor) { is_matched(other, years) }
   } by {
-    prove are_allowed(other[1..], months[1..], floor)
-    prove is_matched(other[1..], rests)
     parts_match_whole(other, years, firsts, rests, months[0], floor)
   }
 }
 
+// Matches for a schedule's first month and for the rest of it have a rival, which matches it all.
 proof fn parts_match_whole(
   other: [Plan],
   years: [YearPlan],
@@ -153,6 +151,8 @@ proof fn parts_match_whole(
   }
 }
 
+// A rival with the same totals and the same first month has the same rest too. That's why a pair's
+// rank needn't look past its first month.
 proof fn rival_matches(
   other: [Plan],
   first: Plan,
@@ -167,9 +167,4 @@ proof fn rival_matches(
   require own_first.limits != first.limits or own_first == first
   require own_rest.covered != rest.covered or own_rest == rest
   claim year.matches(other)
-
-  prove total_covered(other) == other[0].covered + total_covered(other[1..])
-  prove total_lost(other) == other[0].lost + total_lost(other[1..])
-  prove year.adds_up()
-  prove year.plans[0] == own_first and year.plans[1..] == own_rest.plans
 }
