@@ -576,3 +576,14 @@ test "a monthly option with a bad value is refused by name" with scenarios {
     expect ran.exit_code == 2 and ran.stderr.starts_with("batmap: {option}")
   })
 }
+
+test "--monthly keeps the warnings and the first line, and draws the months" with scenarios {
+  files = Files { power: curve_from_6 }
+  silent = Files { clicks: "detector,time" }
+  with_survey(() => {
+    ran = files.run("--monthly")
+    expect ran.stderr.lines()[..2] == files.run().stderr.lines()[..2]
+    expect ran.stdout.contains(">August: pause when")
+    expect silent.run("--monthly --month-floor 100").stderr == silent.run().stderr
+  })
+}
