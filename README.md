@@ -33,10 +33,37 @@ Each input is one CSV file in UTF-8, with a header. Rows may be in any order, an
 | `--interval` | `10m` | the longest that a reading lasts, so use `1h` for hourly weather |
 | `--wind-step` | `0.5` | a cell's width in m/s |
 | `--temperature-step` | `2` | a cell's height in °C |
+| `--monthly` | off | choose limits for each month |
+| `--month-floor` | `0` | with `--monthly`, the percentage of its own matched passes that each month has to cover, from 0 to 100 with at most one decimal place |
+| `--utc-offset` | `0` | with `--monthly`, the whole hours that the local clock is ahead of UTC, from -12 to 14 |
 
 With steps near 0.1, the outline can hide cells, and cells are hard to tell from the hatching.
 
-It exits with 1 if a file can't be used, and with 2 for a wrong or repeated option. [NOTES.md](NOTES.md) has the finer rules, such as the hours over which lost energy is counted.
+It exits with 1 if a file can't be used, and with 2 for a wrong or repeated option, or one that needs `--monthly` and lacks it. [NOTES.md](NOTES.md) has the finer rules, such as the hours over which lost energy is counted.
+
+## Limits for each month
+
+With `--monthly`, each monitored month gets its own limits, or no pause. It chooses the schedule that loses the least energy in all, and covers the target share of all the matched passes:
+
+    tmp/main --clicks tmp/survey/clicks.csv --runs tmp/survey/runs.csv \
+      --weather tmp/survey/weather.csv --power tmp/survey/power.csv --out tmp/months.svg --monthly
+
+    3,495 passes: 3,425 matched in 1,695 h of listening, 70 unmatched (0 outside running times, 70 without weather).
+    July: pause when wind is below 5.5 m/s and temperature is at least 14 °C (92.3% of 1,130 passes, 5.3 MWh).
+    August: pause when wind is below 5.5 m/s and temperature is at least 12 °C (90.3% of 1,454 passes, 12.1 MWh).
+    September: pause when wind is below 5.5 m/s and temperature is at least 8 °C (88.5% of 742 passes, 13.1 MWh).
+    October: pause when wind is below 5 m/s and temperature is at least 8 °C (70.7% of 99 passes, 3.78 MWh).
+    Not monitored: January, February, March, April, May, June, November, December.
+    That covers 90% of matched passes (target 90%) and loses 34.2 MWh, 6.57% of the energy in the monitored time.
+    One pair for all months would lose 35.2 MWh.
+
+The picture has a heat map for each of those months, on the same axes and color scale. Its curve shows the schedules that other targets would give.
+
+A month begins at local noon on its first day, so that no night is split, and the same month of different years is pooled. The cheapest schedule may abandon a quiet month. To prevent that, `--month-floor 80` also makes each month cover 80% of its own passes. The floor may exceed the target, and the summary's last line ignores it.
+
+**Limits fitted to one season may cover less in the next.** Each month's limits rest on fewer passes than one pair for the whole survey does, so they follow that season's weather and luck more closely.
+
+Two years with 250,000 passes take about two seconds at worst on the default grid, and usually under one.
 
 ## Warnings
 
@@ -62,8 +89,10 @@ Some input is allowed, but is often a slip that skews the answer. It gets a line
 - A cell counts as never monitored just when no detector ran in its weather. One with passes never does.
 - A cell's energy is what the turbine would have made in that weather while at least one detector ran, and the cells add up to the whole. Power is within half a watt of the straight line between the given points, is zero outside them, and is never negative.
 - The chosen limits cover at least the target share of matched passes, and no limits on the grid do so for less energy. Ties are settled as NOTES.md says. The cells that limits count are those whose wind is below the one and whose temperature is at least the other.
-- Each of the curve's points has the true coverage and cost of some limits. The points rise in both, no limits on the grid lie above them, and the chosen limits are one of them.
-- A power curve is judged to lack its low end just when the power at its lowest wind is more than 5% of its highest.
+- Without `--monthly`, each of the curve's points has the true coverage and cost of some limits. The points rise in both, no limits on the grid lie above them, and the chosen limits are one of them.
+- The months have the whole survey's grid, and in every cell their passes, hours and energy add up to the whole survey's. Which month each goes to is only tested.
+- The monthly schedule has the true coverage and cost of its limits. It meets the target and every month's floor, and no schedule on the grid does so for less energy. Ties are settled as NOTES.md says.
+ to lack its low end just when the power at its lowest wind is more than 5% of its highest.
 - Weather is judged sparse just when more than half of the spacings between the readings' distinct times are longer than the interval.
 - A detector is judged silent just when it ran at some moment and has no clicks at all.
 
@@ -71,9 +100,10 @@ Some input is allowed, but is often a slip that skews the answer. It gets a line
 - Reading the files and the options, and handing them from each proved step to the next.
 - Which power curves are refused, the grid's extent, and that its cells are as wide as was asked.
 - That a run or a reading includes its start and not its end, since the claims and the code share that definition.
+- Where each month begins, that each pass, hour and kWh goes to its own month, which months count as monitored, and which schedules are on the monthly curve.
 - Dividing passes by hours, converting to hours and kWh, and the summary.
 - The rest of the warnings: finding monitored wind outside the curve or clicks with no runs, printing each warning once and in the right words, and that none changes the result.
 - That `--out` is replaced whole or not at all, and is never an input.
-- The whole picture. Tests read the SVG of generated surveys as a person would, against its own axes and legend. They check the outline's place, each cell's shade, the curve's points, and that unmonitored cells look different from those with no bats. No test renders it.
+- The whole picture. Tests read the SVG of generated surveys as a person would, against its own axes and legend. They check the outline's place, each cell's shade, the curve's points, and that unmonitored cells look different from those with no bats. For one to twelve months, they also check that no labels or charts overlap, by estimated widths of text. No test renders it.
 
-**Checked at run time:** the ranges of the input's numbers, that some limits meet the target, and any overflow or bad index. A failure of one of these stops the program.
+**Checked at run time:** the ranges of the input's numbers, that some limits meet the target and the floors, and any overflow or bad index. A failure of one of these stops the program.
