@@ -63,7 +63,7 @@ A month begins at local noon on its first day, so that no night is split, and th
 
 **Limits fitted to one season may cover less in the next.** Each month's limits rest on fewer passes than one pair for the whole survey does, so they follow that season's weather and luck more closely.
 
-Two years with 250,000 passes take about two seconds at worst on the default grid, and usually under one.
+On the default grid, two years with 250,000 passes usually take under a second, and a few seconds at worst.
 
 ## Warnings
 

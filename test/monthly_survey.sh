@@ -26,7 +26,7 @@ write("weather.csv", "time,wind,temperature",
 write("power.csv", "wind,power", ["0,3000", "30,3000"])
 END
 
-# It takes about two seconds, so this limit leaves room for a slow machine.
+# It takes two or three seconds, so this limit leaves room for a slow machine.
 timeout 30 "$PROGRAM" --clicks clicks.csv --runs runs.csv --weather weather.csv --power power.csv \
   --monthly --out map.svg 2> summary || { cat summary; exit 1; }
 grep -q '^315,360 passes: 315,360 matched in 17,520 h' summary || { cat summary; exit 1; }
