@@ -9,14 +9,16 @@ None.
 3. The chosen limits cover at least the target share of matched passes.
 4. No pair of limits on the grid meets the target for less lost energy.
 5. Conditions that were never monitored look different from conditions with no bats.
-6. The outline encloses exactly the cells in which the chosen limits pause the blades.
+6. The outline encloses exactly the cells in which the chosen limits pause the blades. If they go on past the end of a cropped map, it runs to that end and is left open there, so it never shows a wind limit that wasn't chosen.
 7. Each pass, hour and kWh is in the cell of its own weather, and a cell with passes has listening time.
 8. The curve shows the most coverage that limits on the grid give for each cost, and goes through the chosen limits. With `--monthly`, it has one point for each distinct schedule that would be chosen, under the same floor, for the whole-number targets from 1 to 100 and the given target.
 9. Each warning appears exactly when its condition is met.
 10. A warning never changes the picture, the summary or the exit code.
 11. A monthly schedule meets the target and every month's floor, and no schedule on the grid does so for less energy.
 12. In every cell, the months' passes, hours and energy add up to the whole survey's.
-13. All the months' maps have the whole survey's axes and one color scale.
+13. All the months' maps have the whole survey's axes, cropped alike, and one color scale.
+14. Cropping never changes the chosen limits, their coverage or their cost.
+15. The passes and hours in the drawn cells, with those under "Not drawn", add up to the matched passes and the listening hours.
 
 ## Other rules
 - Clicks are grouped for each detector by itself, so a bat that two detectors hear makes two passes. Detector names are case-sensitive.
@@ -45,6 +47,11 @@ None.
   - if some monitored wind is beyond the end of the power curve.
   - if more than half of the spacings between neighboring readings are longer than `--interval`. Each distinct time counts once, even if its reading lacks a value. A lone reading gives no warning.
 - `--out` is replaced whole or not at all, and can't be one of the inputs.
+- With `--crop-wind`:
+  - The map ends at that speed, rounded up to a multiple of `--wind-step`, or at the grid's own end if that's sooner.
+  - Cells that are left off still count toward the temperature axis and the color scale.
+  - The "Not drawn" line comes last whenever cells are left off, even with no matched passes. It's for the whole survey, and makes the picture one line taller.
+  - A map whose monitored cells are all left off is still drawn, all hatched. That goes for a month's too.
 - With `--monthly`:
   - Listening time and energy are split exactly at the noon that begins a month, and that moment is in the new month. A pass goes by its first click.
   - A month with no listening time isn't monitored, even if a detector ran in it without weather. It gets no limits and no map.
