@@ -92,7 +92,7 @@ Some input is allowed, but is often a slip that skews the answer. It gets a line
 - Without `--monthly`, each of the curve's points has the true coverage and cost of some limits. The points rise in both, no limits on the grid lie above them, and the chosen limits are one of them.
 - The months have the whole survey's grid, and in every cell their passes, hours and energy add up to the whole survey's. Which month each goes to is only tested.
 - The monthly schedule has the true coverage and cost of its limits. It meets the target and every month's floor, and no schedule on the grid does so for less energy. Ties are settled as NOTES.md says.
- to lack its low end just when the power at its lowest wind is more than 5% of its highest.
+- A power curve is judged to lack its low end just when the power at its lowest wind is more than 5% of its highest.
 - Weather is judged sparse just when more than half of the spacings between the readings' distinct times are longer than the interval.
 - A detector is judged silent just when it ran at some moment and has no clicks at all.
 
