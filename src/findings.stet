@@ -1,13 +1,21 @@
 // What a survey shows, and the words for it.
-import ./grid { Cell }
+import ./grid { Axis, Cell }
 import ./pausing { Percent, Plan, Target }
 import ./power { Energy }
 import ./survey { Survey, Tally }
-import ./weather
+import ./weather { Measure }
 
-pub data Findings { tally: Tally, total: Cell, target: Target, chosen: Plan }
+pub type CropWind = Measure where 0.1 <= it <= 120, "must be from 0.1 to 120"
 
-pub fn Findings.new(take tally: Tally, target: Target) -> Findings {
+pub data Findings {
+  tally: Tally,
+  total: Cell,
+  target: Target,
+  chosen: Plan,
+  drawn_winds: Axis,  // as much of the grid's wind axis as the maps show
+}
+
+pub fn Findings.new(take tally: Tally, target: Target, crop: CropWind? = none) -> Findings {
   // What's reported comes from this tally and this target.
   claim result.tally == old tally and result.target == target
   claim result.total.passes == result.tally.grid.passes()
@@ -19,6 +27,7 @@ pub fn Findings.new(take tally: Tally, target: Target) -> Findings {
     total: tally.grid.total(),
     target,
     chosen: pausing.cheapest(tally.grid, target),
+    drawn_winds: if crop is some(end) { tally.grid.winds.cropped(end) } else { tally.grid.winds },
     tally,
   }
 }
@@ -57,9 +66,22 @@ pub fn Findings.accounting(self) -> Text {
     + "running times, {@tally.no_weather.with_commas()} without weather)."
 }
 
+// The total of the cells that are cropped off the map, if there are any.
+fn Findings.left_off(self) -> Cell? {
+  columns = @tally.grid.columns[@drawn_winds.bands..]
+  if columns.is_empty() { none } else { grid.total_of(columns) }
+}
+
+pub fn Findings.not_drawn(self) -> Text? {
+  rest = try @left_off()
+  "Not drawn: {pass_count(rest.passes)} in {rounded(rest.hours())} h of listening, "
+    + "at {weather.show(@drawn_winds.edge(@drawn_winds.bands))} m/s or more."
+}
+
 pub fn Findings.summary(self) -> Text {
   var lines: List<Text> = [@accounting(), @advice()]
   if @outcome() is some(line) { lines.push(line) }
+  if @not_drawn() is some(line) { lines.push(line) }
   lines.join("\n")
 }
 

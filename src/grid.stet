@@ -40,6 +40,15 @@ fn Axis.band_of(self, value: Measure) -> Int {
   value.units.floor_div(@step.units) - @first
 }
 
+// Keeps the bands that start below this value, which has to be above the axis's own start.
+pub fn Axis.cropped(self, end: Measure) -> Axis {
+  claim result.bands <= @bands
+  claim every index: Int { result.edge_units(index) == @edge_units(index) }
+  claim every band in 0..@bands { (band < result.bands) == (@edge_units(band) < end.units) }
+
+  Axis { ..self, bands: min(@bands, end.units.ceil_div(@step.units) - @first) }
+}
+
 pub data Cell {
   passes: Size = 0,
   listening_micros: i128 = 0,  // added up over all the detectors
@@ -200,8 +209,16 @@ pub fn Grid.total(self) -> Cell {
   claim result.listening_micros == @listening_micros()
   claim result.energy == @energy()
 
+  total_of(@columns)
+}
+
+pub fn total_of(columns: [List<Cell>]) -> Cell {
+  claim result.passes == columns.sum(column => column.sum(cell => cell.passes))
+  claim result.listening_micros == columns.sum(column => column.sum(cell => cell.listening_micros))
+  claim result.energy == columns.sum(column => column.sum(cell => cell.energy))
+
   var total = Cell {}
-  for column in @columns {
+  for column in columns {
     for cell in column { total.add(cell) }
   }
 

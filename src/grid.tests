@@ -25,6 +25,12 @@ test "the grid has a cell for whatever it was made to cover" (a: Conditions, b: 
   expect grid.total() == Cell { passes: 3, listening_micros: 7, energy: 5 }
 }
 
+test "a cropped axis ends at the next edge up, and never grows" {
+  winds = grid_for([Conditions { wind: 0.7, temperature: 0 }]).winds
+  ends: [Measure; 7] = [0.1, 0.299, 0.3, 0.301, 0.7, 0.701, 120]
+  expect ends.map(end => winds.cropped(end).bands) == [1, 3, 3, 4, 7, 8, 8]
+}
+
 test "a rate needs listening time" {
   half_hour = i128(30m.micros())
   expect Cell {}.activity() == :never_monitored

@@ -72,5 +72,7 @@ pub fn MonthlyFindings.conclusions(self) -> List<Text> {
 pub fn MonthlyFindings.summary(self) -> Text {
   if @whole.total.passes == 0 { return @whole.summary() }
   month_lines = @monitored().map(month => @month_line(month))
-  ([@whole.accounting()] + month_lines + @conclusions()).join("\n")
+  var lines = [@whole.accounting()] + month_lines + @conclusions()
+  if @whole.not_drawn() is some(line) { lines.push(line) }
+  lines.join("\n")
 }

@@ -41,3 +41,16 @@ test "the curve runs from a target of 1% to one of 100%" {
   expect findings_of(nights).curve.map(year => Int(year.covered))
     == List.filled_by(100, at => at + 1)
 }
+
+test "what's cropped off gets one last line, for all the months together" {
+  nights = [
+    Night { month: 4, wind: 5, passes: 7 },
+    Night { month: 4, wind: 6, passes: 1000 },
+    Night { month: 5, wind: 11, passes: 234, minutes: 20 },
+  ]
+
+  (plain, cropped) = (findings_of(nights), findings_of(nights, crop: 4.5))
+  line = "Not drawn: 1,234 passes in 10.3 h of listening, at 6 m/s or more."
+  expect cropped.summary() == "{plain.summary()}\n{line}"
+  expect cropped.whole.summary() == "{plain.whole.summary()}\n{line}"
+}

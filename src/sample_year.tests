@@ -1,6 +1,6 @@
 // A short way to write a survey's months in tests.
 import ./calendar { Month }
-import ./findings { Findings }
+import ./findings { CropWind, Findings }
 import ./grid { Cell, Grid, Steps }
 import ./monthly_findings { MonthlyFindings }
 import ./pausing { Target }
@@ -24,7 +24,12 @@ pub fn Night.conditions(self) -> Conditions {
   Conditions { wind: Measure(@wind), temperature: Measure(@temperature) }
 }
 
-pub fn findings_of(nights: [Night], target: Target = 90, floor: Floor = 0) -> MonthlyFindings {
+pub fn findings_of(
+  nights: [Night],
+  target: Target = 90,
+  floor: Floor = 0,
+  crop: CropWind? = none,
+) -> MonthlyFindings {
   var whole = Grid.covering(nights.map(each => each.conditions()), Steps {
     wind: 2,
     temperature: 5,
@@ -42,5 +47,5 @@ pub fn findings_of(nights: [Night], target: Target = 90, floor: Floor = 0) -> Mo
     months[night.month].add(night.conditions(), cell)
   }
 
-  MonthlyFindings(Findings(Tally { grid: whole }, target), months, floor)
+  MonthlyFindings(Findings(Tally { grid: whole }, target, crop), months, floor)
 }
