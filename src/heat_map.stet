@@ -55,12 +55,20 @@ pub const hatching: Html = """
   </pattern></defs>
   """
 
+// Where a map goes, and how much of the grid it shows.
+pub type Layout { plot: Frame, winds: Axis, temperatures: Axis }
+
+pub fn Layout.new(plot: Frame, found: Findings) -> Layout {
+  Layout { plot, winds: found.drawn_winds, temperatures: found.tally.grid.temperatures }
+}
+
 pub fn draw(found: Findings) -> Html {
   palette = Palette([found.tally.grid])
   heading = whole_plot.heading("Passes per listening hour")
-  var svg = Html.join([hatching, chart(whole_plot, heading, found.tally.grid, palette)])
+  layout = Layout(whole_plot, found)
+  var svg = Html.join([hatching, layout.chart(heading, found.tally.grid, palette)])
   if found.total.passes > 0 {
-    svg.add("<g id='paused'>{paused_area(whole_plot, found.tally.grid, found.chosen.limits)}</g>")
+    svg.add("<g id='paused'>{layout.paused_area(found.chosen.limits)}</g>")
   }
 
   svg.add(legend(palette, top: whole_plot.bottom() + 62))
@@ -68,48 +76,46 @@ pub fn draw(found: Findings) -> Html {
 }
 
 // Draws the cells and the axes.
-pub fn chart(plot: Frame, heading: Html, totals: Grid, palette: Palette) -> Html {
+pub fn Layout.chart(self, heading: Html, totals: Grid, palette: Palette) -> Html {
   // The hatching shows wherever no cell is drawn over it.
-  var svg = plot.filled(palette.fill(:never_monitored))
-  for column, cells in totals.columns {
+  var svg = @plot.filled(palette.fill(:never_monitored))
+  for column, cells in totals.columns[..@winds.bands] {
     for row, cell in cells {
       if cell.activity() is not :never_monitored {
-        svg.add(draw_cell(plot, totals, column, row, palette))
+        svg.add(@draw_cell(totals, column, row, palette))
       }
     }
   }
 
   svg.add(
-    plot.axes(
-      heading,
-      scale(totals.winds, "Wind speed (m/s)"),
-      scale(totals.temperatures, "Temperature (°C)"),
-    )
+    @plot.axes(heading, scale(@winds, "Wind speed (m/s)"), scale(@temperatures, "Temperature (°C)"))
   )
   svg
 }
 
-pub fn paused_area(plot: Frame, totals: Grid, limits: Limits) -> Html {
-  outline(
-    area(plot, totals, 0, limits.wind_edge, limits.temperature_edge, totals.temperatures.bands)
-  )
+pub fn Layout.paused_area(self, limits: Limits) -> Html {
+  windy = min(limits.wind_edge, @winds.bands)
+  frame = @area(0, windy, limits.temperature_edge, @temperatures.bands)
+
+  // If the pause goes on past the map's end, a line there would read as the wind limit.
+  outline(frame, is_open: windy < limits.wind_edge)
 }
 
 fn share(axis: Axis, edge: Int) -> F64 { F64(edge) / F64(axis.bands) }
 
 // Returns the rectangle between these edges of the grid.
-fn area(plot: Frame, totals: Grid, calm: Int, windy: Int, cold: Int, warm: Int) -> Frame {
+fn Layout.area(self, calm: Int, windy: Int, cold: Int, warm: Int) -> Frame {
   Frame {
-    left: plot.x(share(totals.winds, calm)),
-    top: plot.y(share(totals.temperatures, warm)),
-    width: plot.width * share(totals.winds, windy - calm),
-    height: plot.height * share(totals.temperatures, warm - cold),
+    left: @plot.x(share(@winds, calm)),
+    top: @plot.y(share(@temperatures, warm)),
+    width: @plot.width * share(@winds, windy - calm),
+    height: @plot.height * share(@temperatures, warm - cold),
   }
 }
 
-fn draw_cell(plot: Frame, totals: Grid, column: Int, row: Int, palette: Palette) -> Html {
+fn Layout.draw_cell(self, totals: Grid, column: Int, row: Int, palette: Palette) -> Html {
   cell = totals.columns[column][row]
-  frame = area(plot, totals, column, column + 1, row, row + 1)
+  frame = @area(column, column + 1, row, row + 1)
   var svg: Html =
     "<g shape-rendering='crispEdges'>{frame.filled(palette.fill(cell.activity()))}</g>"
   if min(frame.width, frame.height) >= 8 { svg.add(frame.outlined("white", 0.6)) }
@@ -149,8 +155,12 @@ fn corner_mark(frame: Frame, fill: Literal) -> Html {
 }
 
 // The white edge keeps the outline clear on any shade.
-fn outline(frame: Frame) -> Html {
-  Html.join([frame.outlined("white", 5.5), frame.outlined(accent, 3)])
+fn outline(frame: Frame, is_open: Bool = false) -> Html {
+  if is_open {
+    Html.join([frame.outlined_open("white", 5.5), frame.outlined_open(accent, 3)])
+  } else {
+    Html.join([frame.outlined("white", 5.5), frame.outlined(accent, 3)])
+  }
 }
 
 // Labels every edge if there's room, and otherwise every second, fifth, tenth and so on from zero.

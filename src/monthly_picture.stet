@@ -5,17 +5,17 @@ import ./coverage_curve
 import ./drawing { Frame, ink, label }
 import ./heat_map { Palette, whole_plot }
 import ./monthly_findings { MonthlyFindings }
-import ./picture { margin }
+import ./picture { line_height, margin }
 
 // The header has the title, up to four lines of the summary and the legend.
-const header_height = 205
+const usual_header_height = 205
 
 // A panel has room for one chart, with its heading and its scales.
 const panel_width = 800
 const panel_height = 540
 const panels_per_row = 2
 
-fn plot_of(panel: Int) -> Frame {
+fn plot_of(panel: Int, header_height: Int) -> Frame {
   Frame {
     ..whole_plot,
     left: F64(panel % panels_per_row * panel_width) + whole_plot.left,
@@ -24,18 +24,26 @@ fn plot_of(panel: Int) -> Frame {
 }
 
 pub fn draw(found: MonthlyFindings) -> Text {
+  var lines = [found.whole.accounting()] + found.conclusions(), header_height = usual_header_height
+  if found.whole.not_drawn() is some(words) {
+    lines.push(words)
+    header_height += line_height
+  }
+
   var body = heat_map.hatching
-  for at, words in [found.whole.accounting()] + found.conclusions() {
-    body.add(label(margin, F64(72 + 22 * at), words, size: 14, fill: ink))
+  for at, words in lines {
+    body.add(label(margin, F64(72 + line_height * at), words, size: 14, fill: ink))
   }
 
   palette = Palette(found.months)
-  body.add(heat_map.legend(palette, top: 160))
+  body.add(heat_map.legend(palette, top: F64(header_height - 45)))
 
   // The curve comes first, and leaves room beside it for its target's label.
-  body.add(coverage_curve.draw_monthly(Frame { ..plot_of(0), width: 605 }, found))
+  body.add(coverage_curve.draw_monthly(Frame { ..plot_of(0, header_height), width: 605 }, found))
   months = found.monitored()
-  for at, month in months { body.add(month_map(plot_of(at + 1), found, month, palette)) }
+  for at, month in months {
+    body.add(month_map(plot_of(at + 1, header_height), found, month, palette))
+  }
 
   height = header_height + (months.size + 1).ceil_div(panels_per_row) * panel_height
   picture.page(panels_per_row * panel_width, height, found.summary(), body)
@@ -48,11 +56,11 @@ fn month_map(plot: Frame, found: MonthlyFindings, month: Month, palette: Palette
     plot.heading_with_note(found.advice(month), found.coverage_and_cost(month))
   }
 
-  totals = found.months[month]
+  layout = heat_map.Layout(plot, found.whole)
   limits = found.chosen.plans[month].limits
-  var svg = heat_map.chart(plot, heading, totals, palette)
+  var svg = layout.chart(heading, found.months[month], palette)
   if not limits.never_pause() {
-    svg.add("<g class='paused'>{heat_map.paused_area(plot, totals, limits)}</g>")
+    svg.add("<g class='paused'>{layout.paused_area(limits)}</g>")
   }
 
   svg

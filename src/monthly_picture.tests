@@ -1,3 +1,4 @@
+import ./findings { CropWind }
 import ./pausing { Target }
 import ./sample_year { Night, findings_of }
 import ./viewer { Chart, Element, Page, coincide, is_inside, is_near, legend_shades, place_on }
@@ -17,12 +18,27 @@ fn heading_of(page: Page, month: Month) -> Element? {
 fn map_of(page: Page, month: Month) -> Chart? { page.chart((try heading_of(page, month)).text) }
 
 test "read against its axes and the one legend, each map shows its own month" (sample: Sample) {
-  found = sample.findings()
+  expect_own_months(sample, sample.findings())
+}
+
+type Crop = CropWind where it <= 12
+
+test "every month's map is cropped alike, and the schedule and the curve stay" (
+  sample: Sample,
+  crop: Crop,
+) {
+  plain = sample.findings()
+  found = findings_of(sample.nights, sample.target, sample.floor else 0, crop)
+  expect found.chosen == plain.chosen and found.curve == plain.curve
+  expect_own_months(sample, found)
+}
+
+fn expect_own_months(sample: Sample, found: MonthlyFindings) {
   page = Page(draw(found))
   never_monitored = page.fill_of(page.swatch("Never monitored").frame())
   no_bats = page.fill_of(page.swatch("Monitored, no bats").frame())
   shades = legend_shades(page)
-  (winds, temperatures) = (found.whole.tally.grid.winds, found.whole.tally.grid.temperatures)
+  (winds, temperatures) = (found.whole.drawn_winds, found.whole.tally.grid.temperatures)
   for month in calendar.months {
     nights = sample.nights.filter(each => each.month == month)
     expect (heading_of(page, month) is none) == nights.is_empty()
@@ -146,44 +162,16 @@ test "hovering gives each point's coverage and cost, even on the chosen one's ma
     == ["99.8% for 10 kWh", "100% for 20 kWh", "99.8% for 10 kWh"]
 }
 
-// Allows more for each letter than Helvetica needs.
-fn space_for(text: Element) -> Frame {
-  size = text.number("font-size")
-  width = 0.6 * size * F64(text.text.char_count())
-  before = if text.has("text-anchor", "start") {
-    0.0
-  } else if text.has("text-anchor", "end") {
-    width
-  } else {
-    width / 2
-  }
-
-  (left, top) = (text.number("x") - before, text.number("y") - 0.8 * size)
-
-  // An upright name is placed before it's turned.
-  if text.number("x") < 0 {
-    return Frame { left: top, top: -left - width, width: size, height: width }
-  }
-
-  Frame { left, top, width, height: size }
-}
-
-fn overlap(one: Frame, other: Frame) -> Bool {
-  one.left < other.right()
-    and other.left < one.right()
-    and one.top < other.bottom()
-    and other.top < one.bottom()
-}
-
 test "from one month to twelve, no labels or charts overlap or leave the page" {
   months = calendar.months[..each(1..=12)]
   target: Target = each(0.1, 100)
+  crop: CropWind? = each(none, 2)
   nights = months.map(month => Night { month, wind: month, passes: 60_000, kwh: 65_000 })
-  page = Page(draw(findings_of(nights, target, floor: 50)))
+  page = Page(draw(findings_of(nights, target, floor: 50, crop: crop)))
   maps = months.filter_map(month => map_of(page, month)).map(map => map.frame)
 
   // The rates that are written in the cells are the only labels inside a chart.
-  labels = page.all("text").filter(each => each.text != "6000").map(space_for)
+  labels = page.all("text").filter(each => each.text != "6000").map(viewer.space_for)
   parts = labels + maps + [page.chart(curve_heading).frame]
   root = page.elements[0]
   expect maps.size == months.size
@@ -191,6 +179,26 @@ test "from one month to twelve, no labels or charts overlap or leave the page" {
   for at, part in parts {
     expect part.left >= 0 and part.right() <= root.number("width")
     expect part.top >= 0 and part.bottom() <= root.number("height")
-    expect not parts[..at].any(earlier => overlap(earlier, part))
+    expect not parts[..at].any(earlier => viewer.overlap(earlier, part))
   }
+}
+
+test "a month that's all cropped off keeps its map and its outline, and still sets the scale" {
+  nights = summer[..] + [Night { month: 10, wind: 11, passes: 9000, minutes: 60 }]
+  page = Page(draw(findings_of(nights, crop: 5)))
+  map = map_of(page, 10) else panic("it was monitored")
+  expect coincide(map.frame, place_on(map, 0, 6, 10, 15))
+  expect page.paint.count(((frame, _)) => viewer.overlap(frame, map.frame)) == 1
+  expect not page.all("title").any(each => each.text.starts_with("10 to 12 m/s"))
+  [outline] = page.outlines() else panic("only November pauses")
+  expect outline.is_open and coincide(outline.frame, map.frame)
+  expect legend_shades(page) == legend_shades(Page(draw(findings_of(nights))))
+}
+
+test "the line for what's not drawn is clear of the rest, with or without passes" {
+  passes: u16 = each(0, 2)
+  nights = [Night { month: 2, passes }]
+  page = Page(draw(findings_of(nights, crop: 2)))
+  expect page.shows_clearly("Not drawn: {passes} passes in 10 h of listening, at 2 m/s or more.")
+  expect draw(findings_of(nights, crop: 2.001)) == draw(findings_of(nights))
 }

@@ -7,6 +7,7 @@ import ./heat_map
 
 const title = "Bat activity by weather"
 pub const margin = 24.0
+pub const line_height = 22
 
 pub fn draw(found: Findings) -> Text {
   var body = bold(label(margin, 72, found.advice(), size: 17, fill: accent))
@@ -14,7 +15,13 @@ pub fn draw(found: Findings) -> Text {
   body.add(heat_map.draw(found))
   body.add(coverage_curve.draw(found))
   body.add(label(margin, 698, found.accounting(), size: 13))
-  page(1260, 720, found.summary(), body)
+  var height = 720
+  if found.not_drawn() is some(words) {
+    body.add(label(margin, F64(698 + line_height), words, size: 13))
+    height += line_height
+  }
+
+  page(1260, height, found.summary(), body)
 }
 
 // Puts the title and the body on a white page.

@@ -1,4 +1,5 @@
 import ./drawing { Frame }
+import ./findings { CropWind }
 import ./grid { Cell, Grid, Steps }
 import ./pausing { Target }
 import ./survey { Tally }
@@ -52,13 +53,14 @@ data Spell {
 }
 
 type Spells = List<Spell> where 1 <= it.size <= 12
+type Crop = CropWind where it <= 15
 data Sample { spells: Spells, wind: Fineness, temperature: Fineness, target: Target }
 
 fn Spell.conditions(self) -> Conditions {
   Conditions { wind: Measure(@wind), temperature: Measure(@temperature) + 0.5 }
 }
 
-fn Sample.findings(self) -> Findings {
+fn Sample.findings(self, crop: CropWind? = none) -> Findings {
   steps = Steps { wind: @wind.step, temperature: @temperature.step }
   var totals =
     Grid.covering(@spells.map(each => each.conditions()), steps) else panic("there's a spell")
@@ -70,7 +72,7 @@ fn Sample.findings(self) -> Findings {
     })
   }
 
-  Findings(Tally { grid: totals }, @target)
+  Findings(Tally { grid: totals }, @target, crop)
 }
 
 const map_heading = "Passes per listening hour"
@@ -100,7 +102,10 @@ test "read against the axes, the outline shows the chosen limits" (sample: Sampl
 }
 
 test "read against the axes and the legend, each cell shows its own activity" (sample: Sample) {
-  found = sample.findings()
+  expect_own_activity(sample, sample.findings())
+}
+
+fn expect_own_activity(sample: Sample, found: Findings) {
   page = Page(draw(found))
   map = page.chart(map_heading)
   never_monitored = page.fill_of(page.swatch("Never monitored").frame())
@@ -110,7 +115,7 @@ test "read against the axes and the legend, each cell shows its own activity" (s
   expect Set.of(shades.map(each => each.1) + [never_monitored, no_bats, none]).size
     == shades.size + 3
 
-  (winds, temperatures) = (found.tally.grid.winds, found.tally.grid.temperatures)
+  (winds, temperatures) = (found.drawn_winds, found.tally.grid.temperatures)
   for column in 0..winds.bands {
     for row in 0..temperatures.bands {
       (calm, windy) = (winds.edge(column), winds.edge(column + 1))
@@ -219,4 +224,57 @@ test "the background is painted first, and nothing is placed off the page" (samp
 
   // The two upright names are placed before they're turned.
   expect page.labels_in(whole).size == page.all("text").size - 2
+}
+
+// Where the map should end, going by NOTES.md alone.
+fn Sample.map_end(self, crop: Crop) -> Measure {
+  var end: Measure = 0
+  while end < crop and @spells.any(each => each.conditions().wind >= end) { end += @wind.step }
+  end
+}
+
+test "a cropped map fills the same space with the cells below its end" (
+  sample: Sample,
+  crop: Crop,
+) {
+  (found, end) = (sample.findings(crop), sample.map_end(crop))
+  (page, plain) = (Page(draw(found)), Page(draw(sample.findings())))
+  (map, whole) = (page.chart(map_heading), plain.chart(map_heading))
+  expect map.frame == whole.frame and map.up == whole.up and map.across.is_even()
+  expect is_near(map.across.pixel(0), map.frame.left)
+  expect is_near(map.across.pixel(F64(end)), map.frame.right())
+  expect legend_shades(page) == legend_shades(plain)
+  expect coverage_curve.draw(found).xml() == coverage_curve.draw(sample.findings()).xml()
+  expect_own_activity(sample, found)
+
+  // Hovering finds just the cells that start below the end.
+  expect cell_titles(page)
+    == cell_titles(plain).filter(text => number_in(text.cut(' ').0) < F64(end))
+
+  rest = sample.spells.filter(each => each.conditions().wind >= end)
+  if rest.is_empty() {
+    expect draw(found) == draw(sample.findings())
+    return
+  }
+
+  passes = findings.pass_count(rest.sum(each => Int(each.passes)))
+  hours = findings.rounded(F64(rest.sum(each => Int(each.minutes))) / 60)
+  expect page.shows_clearly(
+    "Not drawn: {passes} in {hours} h of listening, at {F64(end)} m/s or more."
+  )
+}
+
+fn cell_titles(page: Page) -> List<Text> {
+  page.all("title").map(each => each.text).filter(text => text.ends_with(" h"))
+}
+
+test "the outline is left open just when the wind limit is past the map's end" {
+  // The wind limit is 4 m/s.
+  storm = Spell { ..one_night.spells[0], wind: 12, temperature: 0, passes: 0 }
+  sample = Sample { ..one_night, spells: one_night.spells + [storm] }
+  (crop, windy, is_open) = each((2, 2, true), (3, 4, false), (4, 4, false), (6, 4, false))
+  page = Page(draw(sample.findings(Measure(crop))))
+  [outline] = page.outlines() else panic("there isn't just one outline")
+  expect coincide(outline.frame, place_on(page.chart(map_heading), 0, Measure(windy), 4, 6))
+  expect outline.is_open == is_open
 }

@@ -182,3 +182,63 @@ pub fn microjoules_in_unit(axis_name: Str) -> F64 {
     else => panic("the axis has no unit of energy")
   }
 }
+
+// Allows more for each letter than Helvetica needs.
+pub fn space_for(text: Element) -> Frame {
+  size = text.number("font-size")
+  width = 0.6 * size * F64(text.text.char_count())
+  before = if text.has("text-anchor", "start") {
+    0.0
+  } else if text.has("text-anchor", "end") {
+    width
+  } else {
+    width / 2
+  }
+
+  (left, top) = (text.number("x") - before, text.number("y") - 0.8 * size)
+
+  // An upright name is placed before it's turned.
+  if text.number("x") < 0 {
+    return Frame { left: top, top: -left - width, width: size, height: width }
+  }
+
+  Frame { left, top, width, height: size }
+}
+
+pub fn overlap(one: Frame, other: Frame) -> Bool {
+  one.left < other.right()
+    and other.left < one.right()
+    and one.top < other.bottom()
+    and other.top < one.bottom()
+}
+
+// Whether this label is on the page, and touches no other label or rectangle.
+pub fn Page.shows_clearly(self, words: Str) -> Bool {
+  (root, space) = (@elements[0], space_for(@label(words)))
+  parts = @all("text").map(space_for) + @all("rect")[1..].map(each => each.frame())
+  space.left >= 0
+    and space.top >= 0
+    and space.right() <= root.number("width")
+    and space.bottom() <= root.number("height")
+    and parts.count(part => overlap(part, space)) == 1
+}
+
+// An open outline lacks its right side.
+pub data Outline { frame: Frame, is_open: Bool }
+
+// Returns the outlines that have the color of the legend's.
+pub fn Page.outlines(self) -> List<Outline> {
+  key = @swatch("Blades paused")
+  color = key.attributes.get("stroke") else panic("the key has no outline")
+  shapes =
+    @elements.filter(each => each.has("stroke", color) and each.has("fill", "none") and each != key)
+  shapes.map(shape => {
+    path = shape.attributes.get("d") else return Outline { frame: shape.frame(), is_open: false }
+    [right, top, left, bottom, _] =
+      path[1..].split_in(ascii_set(" HV")).list() else panic("it doesn't have three sides")
+    expect path == "M{right} {top}H{left}V{bottom}H{right}"
+    (x, y) = (number_in(left), number_in(top))
+    frame = Frame { left: x, top: y, width: number_in(right) - x, height: number_in(bottom) - y }
+    Outline { frame, is_open: true }
+  })
+}
