@@ -28,6 +28,7 @@ data Options {
   interval: weather.Interval = 10m,  // the longest that a weather reading lasts
   wind_step: grid.Step = 0.5,        // a cell's width in m/s
   temperature_step: grid.Step = 2,   // a cell's height in °C
+  crop_wind: findings.CropWind?,     // end the map's wind axis at this speed in m/s
   monthly: Bool,                     // choose limits for each month
   month_floor: year_plan.Floor?,     // percent of each month's passes to cover (0 by default)
   utc_offset: calendar.UtcOffset?,   // hours that the months' clock is ahead of UTC (0 by default)
@@ -73,7 +74,7 @@ fn run(options: Options) {
 
   tally = given.tally(grid.Steps { wind: options.wind_step, temperature: options.temperature_step })
     else fail Failure { message: "no detector was running while the weather was known" }
-  found = Findings(tally, options.target)
+  found = Findings(tally, options.target, options.crop_wind)
   (svg, summary) = if options.monthly {
     months = given.by_month(found.tally.grid, options.utc_offset else 0)
     monthly = MonthlyFindings(found, months, options.month_floor else 0)
