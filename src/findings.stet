@@ -23,12 +23,29 @@ pub fn Findings.new(take tally: Tally, target: Target, crop: CropWind? = none) -
   claim result.total.energy == result.tally.grid.energy()
   claim result.chosen.is_cheapest_for(target, result.tally.grid)
 
+  // The maps keep the grid's edges, and have just those bands that start below the crop.
+  claim result.drawn_winds.bands <= result.tally.grid.winds.bands
+  claim every index: Int {
+    result.drawn_winds.edge_units(index) == result.tally.grid.winds.edge_units(index)
+  }
+
+  claim every band in 0..result.tally.grid.winds.bands {
+    (band >= result.drawn_winds.bands)
+      == (crop is some(end) and result.tally.grid.winds.edge_units(band) >= end.units)
+  }
+
   Findings {
     total: tally.grid.total(),
     target,
     chosen: pausing.cheapest(tally.grid, target),
     drawn_winds: if crop is some(end) { tally.grid.winds.cropped(end) } else { tally.grid.winds },
     tally,
+  }
+}
+
+pub proof fn cropping_keeps_the_plan(tally: Tally, target: Target, crop: CropWind) {
+  claim if Findings(tally, target) returns plain and Findings(tally, target, crop) returns cropped {
+    cropped.chosen == plain.chosen and cropped.total == plain.total
   }
 }
 
@@ -66,8 +83,19 @@ pub fn Findings.accounting(self) -> Text {
     + "running times, {@tally.no_weather.with_commas()} without weather)."
 }
 
+spec fn Findings.drawn(self, amount: fn(Cell) -> Int) -> Int {
+  @tally.grid.columns[..@drawn_winds.bands].sum(column => column.sum(cell => amount(cell)))
+}
+
 // The total of the cells that are cropped off the map, if there are any.
 fn Findings.left_off(self) -> Cell? {
+  claim (result is none) == (@drawn_winds.bands == @tally.grid.winds.bands)
+
+  // With the drawn cells, they make up all the matched passes and all the listening time.
+  claim (result?.passes else 0) + @drawn(cell => cell.passes) == @tally.grid.passes()
+  claim (result?.listening_micros else 0) + @drawn(cell => cell.listening_micros)
+    == @tally.grid.listening_micros()
+
   columns = @tally.grid.columns[@drawn_winds.bands..]
   if columns.is_empty() { none } else { grid.total_of(columns) }
 }

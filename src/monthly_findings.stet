@@ -1,8 +1,9 @@
 // What a survey shows month by month, and the words for it.
 import ./calendar { Month }
-import ./findings { Findings, energy, pass_count }
+import ./findings { CropWind, Findings, energy, pass_count }
 import ./grid { Grid }
-import ./pausing { Percent }
+import ./pausing { Percent, Target }
+import ./survey { Tally }
 import ./year_plan { Floor, Shortlist, YearPlan }
 
 pub data MonthlyFindings {
@@ -26,6 +27,19 @@ pub fn MonthlyFindings.new(
   var curve = targets.sorted().map(target => shortlist.cheapest(target))
   curve.dedup()
   MonthlyFindings { chosen: shortlist.cheapest(whole.target), curve, whole, months }
+}
+
+pub proof fn cropping_keeps_the_schedule(
+  tally: Tally,
+  months: List<Grid>,
+  target: Target,
+  floor: Floor,
+  crop: CropWind,
+) {
+  claim if MonthlyFindings(Findings(tally, target), months, floor) returns plain
+      and MonthlyFindings(Findings(tally, target, crop), months, floor) returns cropped {
+    cropped.chosen == plain.chosen
+  }
 }
 
 fn MonthlyFindings.is_monitored(self, month: Month) -> Bool {
