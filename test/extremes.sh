@@ -32,3 +32,12 @@ grep -q 'below 120.1 m/s and temperature is at least -90 °C' summary || { cat s
   --wind-step 0.1 --temperature-step 0.1 --interval 50000000h --monthly > map.svg 2> summary \
   || { cat summary; exit 1; }
 grep -q '^December: .* 120.1 m/s .* -90 °C (100% of 2 passes' summary || { cat summary; exit 1; }
+
+# The smallest crop leaves one column on the map, and the largest leaves one off.
+for speed in 0.1 120; do
+  "$PROGRAM" --clicks clicks.csv --runs runs.csv --weather weather.csv --power power.csv \
+    --wind-step 0.1 --temperature-step 0.1 --interval 50000000h --crop-wind $speed \
+    > map.svg 2> summary || { cat summary; exit 1; }
+  grep -q "^Not drawn: 1 pass in .* at $speed m/s or more" summary || { cat summary; exit 1; }
+  python3 -c 'import xml.dom.minidom; xml.dom.minidom.parse("map.svg")'
+done
