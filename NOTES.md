@@ -1,7 +1,7 @@
 # Notes
 
 ## Open questions
-None.
+- Should `--crop-wind` be allowed to hide paused cells? The ticket doesn't mention a crop below the chosen wind limit. For now the map ends where it was asked to, and the outline is left open there (rule 6). The other choice is to extend the map to the limit.
 
 ## Rules that must always hold
 1. Each pass is counted once, in a cell or as unmatched.

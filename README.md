@@ -33,11 +33,18 @@ Each input is one CSV file in UTF-8, with a header. Rows may be in any order, an
 | `--interval` | `10m` | the longest that a reading lasts, so use `1h` for hourly weather |
 | `--wind-step` | `0.5` | a cell's width in m/s |
 | `--temperature-step` | `2` | a cell's height in °C |
+| `--crop-wind` | off | the speed in m/s at which the map ends, from 0.1 to 120 with at most three decimal places |
 | `--monthly` | off | choose limits for each month |
 | `--month-floor` | `0` | with `--monthly`, the percentage of its own matched passes that each month has to cover, from 0 to 100 with at most one decimal place |
 | `--utc-offset` | `0` | with `--monthly`, the whole hours that the local clock is ahead of UTC, from -12 to 14 |
 
 With steps near 0.1, the outline can hide cells, and cells are hard to tell from the hatching.
+
+One storm can stretch the wind axis until the cells are too narrow to show their rates. `--crop-wind 12` ends every map at that speed, rounded up to a multiple of `--wind-step`. The cells that are left off still count toward the limits and the totals, and the summary and the picture gain a line:
+
+    Not drawn: 0 passes in 21.3 h of listening, at 12 m/s or more.
+
+If the wind limit is past the map's end, the outline is left open on that side.
 
 It exits with 1 if a file can't be used, and with 2 for a wrong or repeated option, or one that needs `--monthly` and lacks it. [NOTES.md](NOTES.md) has the finer rules, such as the hours over which lost energy is counted.
 
@@ -92,6 +99,8 @@ Some input is allowed, but is often a slip that skews the answer. It gets a line
 - Without `--monthly`, each of the curve's points has the true coverage and cost of some limits. The points rise in both, no limits on the grid lie above them, and the chosen limits are one of them.
 - The months have the whole survey's grid, and in every cell their passes, hours and energy add up to the whole survey's. Which month each goes to is only tested.
 - The monthly schedule has the true coverage and cost of its limits. It meets the target and every month's floor, and no schedule on the grid does so for less energy. Ties are settled as NOTES.md says.
+- Cropping never changes the chosen limits or the monthly schedule, their coverage or their cost.
+- Cropping keeps just the cells whose wind starts below the given speed. The whole survey's passes and hours in those, with the ones under "Not drawn", add up to the matched passes and the listening hours. That the maps show just those cells is only tested.
 - A power curve is judged to lack its low end just when the power at its lowest wind is more than 5% of its highest.
 - Weather is judged sparse just when more than half of the spacings between the readings' distinct times are longer than the interval.
 - A detector is judged silent just when it ran at some moment and has no clicks at all.
@@ -104,6 +113,6 @@ Some input is allowed, but is often a slip that skews the answer. It gets a line
 - Dividing passes by hours, converting to hours and kWh, and the summary.
 - The rest of the warnings: finding monitored wind outside the curve or clicks with no runs, printing each warning once and in the right words, and that none changes the result.
 - That `--out` is replaced whole or not at all, and is never an input.
-- The whole picture. Tests read the SVG of generated surveys as a person would, against its own axes and legend. They check the outline's place, each cell's shade, the curve's points, and that unmonitored cells look different from those with no bats. For one to twelve months, they also check that no labels or charts overlap, by estimated widths of text. No test renders it.
+- The whole picture. Tests read the SVG of generated surveys as a person would, against its own axes and legend. They check the outline's place, where a cropped map ends, each cell's shade, the curve's points, and that unmonitored cells look different from those with no bats. For one to twelve months, they also check that no labels or charts overlap, by estimated widths of text. No test renders it.
 
 **Checked at run time:** the ranges of the input's numbers, that some limits meet the target and the floors, and any overflow or bad index. A failure of one of these stops the program.
