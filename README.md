@@ -86,30 +86,44 @@ Some input is allowed, but is often a slip that skews the answer. It gets a line
 
 ## How sure it is
 
-**Proved,** whenever there's a result. The proofs start from the rows as they were read, and stop at the numbers that are then worded and drawn.
+**Proved,** whenever there's a result. The proofs cover the calculations, but not reading the files, wording the summary or drawing the picture.
+
+Passes, running times and weather:
 - Every detector that has clicks or runs is kept, once, with just its own clicks and runs.
-- A detector's passes start at exactly those clicks that follow a longer silence than the gap, and none is listed twice.
-- Merging a detector's running times keeps the same moments, has none twice, and leaves no run of zero length.
-- The weather at any moment is that of the latest reading. It's unknown if there's none, or that reading is too old or has a value missing. Readings conflict just when two for one time disagree.
-- Each pass is counted once. It's in the cell of its own weather if its detector was running and the weather is known, and is otherwise unmatched for the reason that's given.
-- A cell's hours are the time that each detector ran in that cell's weather, added up. The cells' hours add up to all the running time that has weather, and if there's any, there's a grid.
+- A detector's passes start at exactly those clicks that follow a longer silence than `--gap`, and none is listed twice.
+- Where a detector's runs overlap, no running time is lost or counted twice. A run of zero length is left out.
+- The weather at any moment is that of the latest reading. It's unknown if there's none, or that reading is older than `--interval` allows or has a value missing. Readings are refused as conflicting just when two for one time disagree.
+
+The whole survey's cells:
+- Each pass is counted once. It's in the cell of its own weather if its detector was running and the weather is known. Otherwise it's unmatched, for the reason that's given.
+- A cell's hours are the time that each detector ran in that cell's weather, added up. No running time with known weather is left out.
 - A cell counts as never monitored just when no detector ran in its weather. One with passes never does.
 - A cell's energy is what the turbine would have made in that weather while at least one detector ran, and the cells add up to the whole. Power is within half a watt of the straight line between the given points, is zero outside them, and is never negative.
-- The chosen limits cover at least the target share of matched passes, and no limits on the grid do so for less energy. Ties are settled as NOTES.md says. The cells that limits count are those whose wind is below the one and whose temperature is at least the other.
-- Without `--monthly`, each of the curve's points has the true coverage and cost of some limits. The points rise in both, no limits on the grid lie above them, and the chosen limits are one of them.
-- The months have the whole survey's grid, and in every cell their passes, hours and energy add up to the whole survey's. Which month each goes to is only tested.
-- The monthly schedule has the true coverage and cost of its limits. It meets the target and every month's floor, and no schedule on the grid does so for less energy. Ties are settled as NOTES.md says.
+
+One pair of limits:
+- The chosen limits cover at least the target share of matched passes, and no limits on the grid do so for less energy. Ties are settled as NOTES.md says.
+- Coverage and cost count just the cells below the wind limit and at or above the temperature limit.
+- Each of the curve's points has the true coverage and cost of some limits, and the chosen limits are one of them. Each point covers more and costs more than the one before, and no limits on the grid lie above the curve.
+
+With `--monthly`:
+- The months have the whole survey's grid, and in every cell their passes, hours and energy add up to the whole survey's.
+- The schedule has the true coverage and cost of its limits. It meets the target and every month's floor, and no schedule on the grid does so for less energy. Ties are settled as NOTES.md says.
+- Both proofs take the split into months on trust. That each pass, hour and kWh goes to the right month is only tested, and so is which of a month's cells count as never monitored.
+
+With `--crop-wind`:
 - Cropping never changes the chosen limits or the monthly schedule, their coverage or their cost.
-- Cropping keeps just the cells whose wind starts below the given speed. The whole survey's passes and hours in those, with the ones under "Not drawn", add up to the matched passes and the listening hours. That the maps show just those cells is only tested.
+- Cropping keeps just the cells whose wind starts below the given speed. The whole survey's passes and hours in those, with the ones under "Not drawn", add up to the matched passes and the listening hours.
+
+The checks behind three of the warnings:
 - A power curve is judged to lack its low end just when the power at its lowest wind is more than 5% of its highest.
-- Weather is judged sparse just when more than half of the spacings between the readings' distinct times are longer than the interval.
+- Weather is judged too sparse just when more than half of the spacings between neighboring readings are longer than `--interval`. Readings for the same time count once.
 - A detector is judged silent just when it ran at some moment and has no clicks at all.
 
 **Only tested:**
 - Reading the files and the options, and handing them from each proved step to the next.
 - Which power curves are refused, the grid's extent, and that its cells are as wide as was asked.
 - That a run or a reading includes its start and not its end, since the claims and the code share that definition.
-- Where each month begins, that each pass, hour and kWh goes to its own month, which months count as monitored, and which schedules are on the monthly curve.
+- Where each month begins, which months count as monitored, and which schedules are on the monthly curve.
 - Dividing passes by hours, converting to hours and kWh, and the summary.
 - The rest of the warnings: finding monitored wind outside the curve or clicks with no runs, printing each warning once and in the right words, and that none changes the result.
 - That `--out` is replaced whole or not at all, and is never an input.
