@@ -673,3 +673,41 @@ test "a bad --crop-wind is refused by name" with scenarios {
     expect ran.exit_code == 2 and ran.stdout == "" and ran.stderr.starts_with("batmap: --crop-wind")
   })
 }
+
+test "a detector that runs for long without a click gets a warning for each stretch"
+    with scenarios {
+  // T2 runs for just 100 h after its click.
+  files = Files {
+    clicks: """
+      detector,time
+      T2,2026-08-31T20:00:00Z
+      T1,2026-08-31T20:00:00Z
+      T1,2026-08-31T20:30:00Z
+      """,
+    runs: """
+      detector,start,end
+      T1,2026-08-26T20:00:00Z,2026-08-31T21:00:00Z
+      T1,2026-09-02T00:00:00Z,2026-09-04T00:00:00Z
+      T1,2026-09-03T00:00:00Z,2026-09-04T12:30:00Z
+      T1,2026-09-10T00:00:00Z,2026-09-12T00:00:00Z
+      T2,2026-08-31T20:00:00Z,2026-08-31T21:00:00Z
+      T2,2026-09-10T00:00:00Z,2026-09-14T03:00:00Z
+      """,
+    weather: """
+      time,wind,temperature
+      2026-08-31T20:00:00Z,4,15
+      2026-08-31T20:30:00Z,5,15
+      2026-09-10T20:00:00Z,8,11
+      """,
+    power: straight_curve,
+  }
+
+  expect_summary(files, "", [
+    "batmap: warning: {too_sparse}",
+    `batmap: warning: detector "T1" ran for 120 h without a click, from 2026-08-26`,
+    `batmap: warning: detector "T1" ran for 109 h without a click, from 2026-08-31`,
+    "3 passes: 3 matched in 1 h of listening, 0 unmatched (0 outside running times, 0 without weather).",
+    "Pause when wind is below 5.5 m/s and temperature is at least 14 °C.",
+    "That covers 100% of matched passes (target 90%) and loses 150 kWh, 37.5% of the energy in the monitored time.",
+  ])
+}
