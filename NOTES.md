@@ -46,6 +46,8 @@
   - if the power at the curve's lowest wind is more than 5% of its highest power, and some monitored wind is below that lowest wind.
   - if some monitored wind is beyond the end of the power curve.
   - if more than half of the spacings between neighboring readings are longer than `--interval`. Each distinct time counts once, even if its reading lacks a value. A lone reading gives no warning.
+  - for each stretch of more than 100 h of a detector's running time before its first click, between neighboring clicks, or after its last. These are in order of name, and then time. Clicks outside its runs count, and so does running time without weather. `--gap` makes no difference. A detector with no clicks gets none of these.
+- A warning's hours are written as in the summary, and its date is the UTC day on which the counted hours begin, whatever `--utc-offset` is.
 - `--out` is replaced whole or not at all, and can't be one of the inputs.
 - With `--crop-wind`:
   - The map ends at that speed, rounded up to a multiple of `--wind-step`, or at the grid's own end if that's sooner.

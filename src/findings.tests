@@ -1,4 +1,5 @@
-import ./helpers { minute, minutes, reading_at }
+import time
+import ./helpers { minute, reading_at }
 import ./schedule { Span }
 import ./weather { Measure, Reading, Timeline }
 
@@ -10,30 +11,39 @@ test "amounts are rounded to what a reader needs" {
 }
 
 type Name = a | b | c
-type Minute = Int where 0 <= it <= 20
+type Tick = Int where 0 <= it <= 20
 type Speed = Int where 0 <= it <= 5
 type Output = Int where 0 <= it <= 41  // so that 1 kW and 2 kW can be on either side of 5%
 
-const interval_minutes = 2
+const interval_ticks = 2
+
+// The length of a tick. The longer ones reach the warnings' limits exactly, and go past them.
+table Pace | minutes: Int {
+  minute   | 1
+  long_day | 25 * 60
+}
+
+fn Pace.moment(self, tick: Int) -> Moment { minute(@minutes * tick) }
 
 data DrawnSurvey {
-  clicks: List<(Name, Minute)>,
-  runs: List<(Name, Minute, Minute)>,
-  winds: Map<Minute, Speed?>,
+  clicks: List<(Name, Tick)>,
+  runs: List<(Name, Tick, Tick)>,
+  winds: Map<Tick, Speed?>,
   curve: Map<Speed, Output>,
 }
 
-fn DrawnSurvey.survey(self) -> Survey {
+fn DrawnSurvey.survey(self, pace: Pace) -> Survey {
   var clicks = Map<Text, List<Moment>>(), runs = Map<Text, List<Span>>()
-  for (name, at) in @clicks { clicks.get_or_insert(name.name, []).push(minute(at)) }
+  for (name, at) in @clicks { clicks.get_or_insert(name.name, []).push(pace.moment(at)) }
   for (name, one, other) in @runs {
-    runs.get_or_insert(name.name, []).push(minutes(min(one, other), max(one, other)))
+    run = Span { start: pace.moment(min(one, other)), end: pace.moment(max(one, other)) }
+    runs.get_or_insert(name.name, []).push(run)
   }
 
   readings = @winds.map((at, wind) => if wind is some(speed) {
-    reading_at(at, Measure(speed), 15)
+    reading_at(pace.minutes * at, Measure(speed), 15)
   } else {
-    Reading { time: minute(at), conditions: none }
+    Reading { time: pace.moment(at), conditions: none }
   })
 
   points = @curve.map((wind, output) => power.Point {
@@ -43,7 +53,7 @@ fn DrawnSurvey.survey(self) -> Survey {
 
   Survey {
     detectors: survey.detectors_from(clicks, runs, 1s),
-    weather: Timeline(readings, 1m * interval_minutes),
+    weather: Timeline(readings, 1m * pace.minutes * interval_ticks),
     turbine: power.Curve(points),
   }
 }
@@ -55,15 +65,30 @@ fn DrawnSurvey.is_on(self, name: Name, now: Int) -> Bool {
 fn DrawnSurvey.monitored_winds(self) -> List<Int> {
   var found = List<Int>()
   for now in 0..=20 {
-    latest = @winds.keys().filter(at => at <= now < at + interval_minutes).max() else continue
+    latest = @winds.keys().filter(at => at <= now < at + interval_ticks).max() else continue
     if @winds[latest] is some(wind) and Name.all.any(name => @is_on(name, now)) { found.push(wind) }
   }
 
   found
 }
 
+// Two ticks are in the same silence if as many clicks have come by the start of each.
+fn DrawnSurvey.silences(self, name: Name) -> List<List<Int>> {
+  List
+    .filled_by(21, now => now)
+    .filter(now => @is_on(name, now))
+    .group_by(now => @clicks.count(((whose, at)) => whose == name and at <= now))
+    .values()
+}
+
+// Words a stretch of ticks, if it has more hours than the limit.
+fn Pace.describe(self, ticks: [Int], limit: Int, kind: Str) -> Text? {
+  if @minutes * ticks.size <= 60 * limit { return none }
+  "for {@minutes * ticks.size / 60} h {kind}, from {time.date(@moment(ticks[0]))}"
+}
+
 // Returns how each warning starts, going by NOTES.md alone.
-fn DrawnSurvey.model_warnings(self) -> List<Text> {
+fn DrawnSurvey.model_warnings(self, pace: Pace) -> List<Text> {
   clicked = Set.of(@clicks.map(click => click.0))
   ran = Name.all.filter(name => @runs.any(((whose, one, other)) => whose == name and one != other))
   var found = List<Text>()
@@ -88,19 +113,27 @@ fn DrawnSurvey.model_warnings(self) -> List<Text> {
 
   times = @winds.keys()
   followed = times.filter(at => times.any(other => other > at))
-  long = followed.count(at => not times.any(other => at < other <= at + interval_minutes))
+  long = followed.count(at => not times.any(other => at < other <= at + interval_ticks))
   if 2 * long > followed.size { found.push("most weather readings") }
+  for name in ran.filter(each => clicked.has(each)) {
+    for ticks in @silences(name) {
+      words = pace.describe(ticks, 100, "without a click") else continue
+      found.push("detector \"{name.name}\" ran {words}")
+    }
+  }
+
   found
 }
 
 test "each warning appears just when a plain model says so" (drawn: DrawnSurvey) {
+  pace = each(Pace.all)
   if drawn.curve.size < 2 {
-    expect drawn.survey() fails power.InvalidCurve.too_few_points
+    expect drawn.survey(pace) fails power.InvalidCurve.too_few_points
     return
   }
 
-  actual = warnings(drawn.survey())
-  expected = drawn.model_warnings()
+  actual = warnings(drawn.survey(pace))
+  expected = drawn.model_warnings(pace)
   expect actual.size == expected.size
   for index, start in expected { expect actual[index].starts_with(start) }
 }
