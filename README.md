@@ -83,6 +83,9 @@ Some input is allowed, but is often a slip that skews the answer. It gets a line
 | the power curve starts above 5% of its highest power, and lighter wind was monitored | missing points near cut-in |
 | the power curve ends below some monitored wind | missing points near cut-out |
 | most weather readings are further apart than `--interval` | an interval that's shorter than the logger's |
+| a detector that has clicks ran for more than 100 h without one | a missing export, or a microphone that died |
+
+Smaller slips go unnoticed, and a real winter can set off the warning for 100 h without a click.
 
 ## How sure it is
 
@@ -114,10 +117,11 @@ With `--crop-wind`:
 - Cropping never changes the chosen limits or the monthly schedule, their coverage or their cost.
 - Cropping keeps just the cells whose wind starts below the given speed. The whole survey's passes and hours in those, with the ones under "Not drawn", add up to the matched passes and the listening hours.
 
-The checks behind three of the warnings:
+The checks behind four of the warnings:
 - A power curve is judged to lack its low end just when the power at its lowest wind is more than 5% of its highest.
 - Weather is judged too sparse just when more than half of the spacings between neighboring readings are longer than `--interval`. Readings for the same time count once.
 - A detector is judged silent just when it ran at some moment and has no clicks at all.
+- The time before a detector's first click, between two neighbors or after its last is judged too long just when the detector ran for more than 100 h of it. Each such stretch is found once, in time order.
 
 **Only tested:**
 - Reading the files and the options, and handing them from each proved step to the next.
@@ -125,7 +129,7 @@ The checks behind three of the warnings:
 - That a run or a reading includes its start and not its end, since the claims and the code share that definition.
 - Where each month begins, which months count as monitored, and which schedules are on the monthly curve.
 - Dividing passes by hours, converting to hours and kWh, and the summary.
-- The rest of the warnings: finding monitored wind outside the curve or clicks with no runs, printing each warning once and in the right words, and that none changes the result.
+- The rest of the warnings: finding monitored wind outside the curve or clicks with no runs, their dates, printing each warning once and in the right words, and that none changes the result.
 - That `--out` is replaced whole or not at all, and is never an input.
 - The whole picture. Tests read the SVG of generated surveys as a person would, against its own axes and legend. They check the outline's place, where a cropped map ends, each cell's shade, the curve's points, and that unmonitored cells look different from those with no bats. For one to twelve months, they also check that no labels or charts overlap, by estimated widths of text. No test renders it.
 

@@ -1,7 +1,9 @@
 // What a survey shows, and the words for it.
+import time
 import ./grid { Axis, Cell }
 import ./pausing { Percent, Plan, Target }
 import ./power { Energy }
+import ./schedule { Span }
 import ./survey { Survey, Tally }
 import ./weather { Measure }
 
@@ -152,8 +154,29 @@ pub fn warnings(given: Survey) -> List<Text> {
     )
   }
 
+  found + silence_warnings(given)
+}
+
+fn silence_warnings(given: Survey) -> List<Text> {
+  var found = List<Text>()
+  quiet = given.detectors.filter(each => not each.long_silences.is_empty())
+  for detector in quiet.sorted_by(each => each.name) {
+    for silence in detector.long_silences {
+      ran = detector.running.during(silence)
+      found.push(
+        "detector \"{detector.name}\" ran for {hours(ran)} h without a click, from {first_day(ran)}"
+      )
+    }
+  }
+
   found
 }
+
+fn hours(spans: [Span]) -> Text {
+  rounded(F64(schedule.total_micros(spans)) / F64(1h.micros()))
+}
+
+fn first_day(spans: [Span]) -> time.Date { time.date(spans[0].start) }
 
 pub fn pass_count(count: Int) -> Text {
   if count == 1 { "1 pass" } else { "{count.with_commas()} passes" }

@@ -711,3 +711,16 @@ test "a detector that runs for long without a click gets a warning for each stre
     "That covers 100% of matched passes (target 90%) and loses 150 kWh, 37.5% of the energy in the monitored time.",
   ])
 }
+
+test "a silence goes by clicks and not passes, and its date is in UTC" with scenarios {
+  files = Files {
+    clicks: "detector,time\nT1,{at("20:01")}\nT1,{at("20:11")}\nT1,2026-10-01T00:00:00Z",
+    runs: "{runs_until([("T1", "20:11")])}\nT1,2026-08-04T01:00:00+02:00,2026-09-22T23:20:00Z",
+  }
+
+  options = each("", "--gap 10000h", "--monthly --utc-offset 2")
+  with_survey(() => {
+    expect files.run(options).stderr.lines()[0]
+      == `batmap: warning: detector "T1" ran for 1,200 h without a click, from 2026-08-03`
+  })
+}

@@ -7,6 +7,8 @@ pub fn Span.has(self, time: Moment) -> Bool { @start <= time < @end }
 
 pub fn Span.length(self) -> Duration { @end - @start }
 
+pub fn total_micros(spans: [Span]) -> Int { spans.sum(span => span.length().micros()) }
+
 // The number of microseconds that are in both spans.
 pub spec fn Span.overlap(self, other: Span) -> Int {
   max(min(@end, other.end).micros() - max(@start, other.start).micros(), 0)
@@ -68,4 +70,37 @@ pub fn Schedule.has(self, time: Moment) -> Bool {
 
   started = @spans.partition_point(span => span.start <= time)
   started > 0 and @spans[started - 1].has(time)
+}
+
+// The running time that's inside the window.
+pub spec fn Schedule.micros_in(self, window: Span) -> Int {
+  claim result <= window.length().micros() by { overlaps_fit(@spans, window) }
+
+  @spans.sum(span => span.overlap(window))
+}
+
+// Spans that are apart have no more of a window than there is before the last of them ends.
+proof fn overlaps_fit(spans: [Span], window: Span) {
+  require are_apart(spans)
+  claim if spans.last() is some(last) {
+    spans.sum(span => span.overlap(window))
+      <= max(min(last.end, window.end).micros() - window.start.micros(), 0)
+  }
+
+  if not spans.is_empty() { overlaps_fit(spans[..spans.size - 1], window) }
+}
+
+// Returns the parts of the window in which it was running.
+pub fn Schedule.during(self, window: Span) -> List<Span> {
+  claim result.sum(part => part.length().micros()) == @micros_in(window)
+
+  first = @spans.partition_point(span => span.end <= window.start)
+  var parts = List<Span>()
+  for span in @spans[first..] {
+    start = max(span.start, window.start)
+    if start >= window.end { break }
+    parts.push(Span { start, end: min(span.end, window.end) })
+  }
+
+  parts
 }

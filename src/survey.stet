@@ -6,9 +6,15 @@ import ./grid { Bin, Cell, Grid, Steps }
 import ./passes
 import ./power
 import ./schedule { Schedule, Span, covers }
+import ./silences
 import ./weather { Period, Timeline, amount_in, parts_add_up }
 
-pub data Detector { name: Text, passes: List<Moment>, running: Schedule }
+pub data Detector {
+  name: Text,
+  passes: List<Moment>,
+  running: Schedule,
+  long_silences: List<Span> = [],
+}
 
 fn Detector.is_silent(self) -> Bool { @passes.is_empty() and not @running.spans.is_empty() }
 
@@ -29,8 +35,9 @@ pub fn detectors_from(
   claim every detector in result {
     if clicks.get(detector.name) is some(own) {
       detector.passes == passes.group(own, gap)
+        and detector.long_silences == silences.long(own, detector.running)
     } else {
-      detector.passes.is_empty()
+      detector.passes.is_empty() and detector.long_silences.is_empty()
     }
   }
 
@@ -41,10 +48,15 @@ pub fn detectors_from(
     }
   }
 
-  Set.of(clicks.keys() + runs.keys()).keys().map(name => Detector {
-    name,
-    passes: if clicks.get(name) is some(times) { passes.group(times, gap) } else { [] },
-    running: Schedule(runs.get(name) else []),
+  Set.of(clicks.keys() + runs.keys()).keys().map(name => {
+    running = Schedule(runs.get(name) else [])
+    times = clicks.get(name) else return Detector { name, passes: [], running }
+    Detector {
+      name,
+      passes: passes.group(times, gap),
+      long_silences: silences.long(times, running),
+      running,
+    }
   })
 }
 
