@@ -724,3 +724,49 @@ test "a silence goes by clicks and not passes, and its date is in UTC" with scen
       == `batmap: warning: detector "T1" ran for 1,200 h without a click, from 2026-08-03`
   })
 }
+
+test "wind that never changes gets a warning, whatever it did while nobody listened"
+    with scenarios {
+  // The wind is 4 m/s for just 24 h, and just 10% of the passes are unmatched.
+  files = Files {
+    clicks: """
+      detector,time
+      T1,2026-08-01T23:10:00Z
+      T1,2026-08-01T23:20:00Z
+      T1,2026-08-01T23:30:00Z
+      T1,2026-08-01T23:40:00Z
+      T1,2026-08-01T23:50:00Z
+      T1,2026-08-04T21:00:00Z
+      T1,2026-08-04T21:10:00Z
+      T1,2026-08-04T21:20:00Z
+      T1,2026-08-04T21:30:00Z
+      T1,2026-08-02T12:00:00Z
+      """,
+    runs: """
+      detector,start,end
+      T1,2026-08-02T01:00:00+02:00,2026-08-02T10:00:00+02:00
+      T1,2026-08-02T20:00:00Z,2026-08-03T05:00:00Z
+      T1,2026-08-03T20:00:00Z,2026-08-04T05:00:00Z
+      T1,2026-08-04T18:00:00Z,2026-08-05T06:00:00Z
+      T1,2026-08-05T18:00:00Z,2026-08-06T06:00:00Z
+      """,
+    weather: """
+      time,wind,temperature
+      2026-08-01T20:00:00Z,0,17
+      2026-08-02T12:00:00Z,7,22
+      2026-08-02T20:00:00Z,0.0,15
+      2026-08-03T20:00:00Z,0,13
+      2026-08-04T18:00:00Z,4,15
+      2026-08-05T18:00:00Z,4,11
+      """,
+    power: straight_curve,
+  }
+
+  expect_summary(files, "--interval 12h", [
+    "batmap: warning: {too_sparse}",
+    "batmap: warning: the wind stays at 0 m/s for 27 h of monitored time, from 2026-08-01",
+    "10 passes: 9 matched in 51 h of listening, 1 unmatched (1 outside running times, 0 without weather).",
+    "Pause when wind is below 4.5 m/s and temperature is at least 14 °C.",
+    "That covers 100% of matched passes (target 90%) and loses 3.6 MWh, 50% of the energy in the monitored time.",
+  ])
+}
