@@ -20,6 +20,7 @@ const interval_ticks = 2
 // The length of a tick. The longer ones reach the warnings' limits exactly, and go past them.
 table Pace | minutes: Int {
   minute   | 1
+  half_day | 12 * 60
   long_day | 25 * 60
 }
 
@@ -62,15 +63,24 @@ fn DrawnSurvey.is_on(self, name: Name, now: Int) -> Bool {
   @runs.any(((whose, one, other)) => whose == name and (one <= now < other or other <= now < one))
 }
 
-fn DrawnSurvey.monitored_winds(self) -> List<Int> {
-  var found = List<Int>()
+fn DrawnSurvey.monitored_wind(self, now: Int) -> Speed? {
+  latest = try @winds.keys().filter(at => at <= now < at + interval_ticks).max()
+  if Name.all.any(name => @is_on(name, now)) { @winds[latest] } else { none }
+}
+
+// Returns each monitored wind in turn, with the monitored ticks until there's another.
+fn DrawnSurvey.steady_winds(self) -> List<(Speed, List<Int>)> {
+  var found = List<(Speed, List<Int>)>()
   for now in 0..=20 {
-    latest = @winds.keys().filter(at => at <= now < at + interval_ticks).max() else continue
-    if @winds[latest] is some(wind) and Name.all.any(name => @is_on(name, now)) { found.push(wind) }
+    wind = @monitored_wind(now) else continue
+    if found.is_empty() or found[found.size - 1].0 != wind { found.push((wind, [])) }
+    found[found.size - 1].1.push(now)
   }
 
   found
 }
+
+fn DrawnSurvey.monitored_winds(self) -> List<Speed> { @steady_winds().map(((wind, _)) => wind) }
 
 // Two ticks are in the same silence if as many clicks have come by the start of each.
 fn DrawnSurvey.silences(self, name: Name) -> List<List<Int>> {
@@ -120,6 +130,11 @@ fn DrawnSurvey.model_warnings(self, pace: Pace) -> List<Text> {
       words = pace.describe(ticks, 100, "without a click") else continue
       found.push("detector \"{name.name}\" ran {words}")
     }
+  }
+
+  for (wind, ticks) in @steady_winds() {
+    words = pace.describe(ticks, 24, "of monitored time") else continue
+    found.push("the wind stays at {wind} m/s {words}")
   }
 
   found
