@@ -5,7 +5,7 @@ import ./pausing { Percent, Plan, Target }
 import ./power { Energy }
 import ./schedule { Span }
 import ./survey { Survey, Tally }
-import ./weather { Measure }
+import ./weather { Measure, Period }
 
 pub type CropWind = Measure where 0.1 <= it <= 120, "must be from 0.1 to 120"
 
@@ -154,7 +154,7 @@ pub fn warnings(given: Survey) -> List<Text> {
     )
   }
 
-  found + silence_warnings(given)
+  found + silence_warnings(given) + stuck_wind_warnings(monitored)
 }
 
 fn silence_warnings(given: Survey) -> List<Text> {
@@ -165,6 +165,23 @@ fn silence_warnings(given: Survey) -> List<Text> {
       ran = detector.running.during(silence)
       found.push(
         "detector \"{detector.name}\" ran for {hours(ran)} h without a click, from {first_day(ran)}"
+      )
+    }
+  }
+
+  found
+}
+
+const steady_wind_limit = 24h
+
+fn stuck_wind_warnings(monitored: [Period]) -> List<Text> {
+  var found = List<Text>()
+  for stretch in monitored.chunks_by(period => period.conditions.wind) {
+    times = stretch.map(period => period.span)
+    if schedule.total_micros(times) > steady_wind_limit.micros() {
+      found.push(
+        "the wind stays at {weather.show(stretch[0].conditions.wind)} m/s for {hours(times)} h "
+          + "of monitored time, from {first_day(times)}"
       )
     }
   }
