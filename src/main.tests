@@ -770,3 +770,24 @@ test "wind that never changes gets a warning, whatever it did while nobody liste
     "That covers 100% of matched passes (target 90%) and loses 3.6 MWh, 50% of the energy in the monitored time.",
   ])
 }
+
+const many_unmatched =
+  "more than 10% of passes are unmatched, so check the time zones, runs and weather"
+
+// The matched passes come a minute apart from 20:00.
+fn files_with(matched: Int, detector_off: Int, no_weather: Int) -> Files {
+  var clicks = "detector,time\n"
+  for minute in 0..matched { clicks.add("T1,{at("20:{minute.zero_pad(2)}")}\n") }
+  for minute in 0..detector_off { clicks.add("T1,2026-08-01T20:0{5 + minute}:00+02:00\n") }
+  for minute in 0..no_weather { clicks.add("T1,{at("20:{45 + minute}")}\n") }
+  Files { clicks, runs: runs_until([("T1", "21:00")]), power: straight_curve }
+}
+
+test "many unmatched passes get a warning, counting both reasons together" with scenarios {
+  expect_summary(files_with(matched: 17, detector_off: 1, no_weather: 1), "", [
+    "batmap: warning: {many_unmatched}",
+    "19 passes: 17 matched in 0.5 h of listening, 2 unmatched (1 outside running times, 1 without weather).",
+    "Pause when wind is below 5.5 m/s and temperature is at least 14 °C.",
+    "That covers 100% of matched passes (target 90%) and loses 150 kWh, 37.5% of the energy in the monitored time.",
+  ])
+}
