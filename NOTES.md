@@ -48,6 +48,7 @@
   - if more than half of the spacings between neighboring readings are longer than `--interval`. Each distinct time counts once, even if its reading lacks a value. A lone reading gives no warning.
   - for each stretch of more than 100 h of a detector's running time before its first click, between neighboring clicks, or after its last. These are in order of name, and then time. Clicks outside its runs count, and so does running time without weather. `--gap` makes no difference. A detector with no clicks gets none of these.
   - for each stretch of more than 24 h of monitored time in which the wind, to three places, never changes. These are in time order. Unmonitored time neither counts nor ends a stretch, whatever the wind was then.
+  - if there's any listening time, and more than 10% of all the passes are unmatched, counting both reasons together.
 - A warning's hours are written as in the summary, and its date is the UTC day on which the counted hours begin, whatever `--utc-offset` is.
 - `--out` is replaced whole or not at all, and can't be one of the inputs.
 - With `--crop-wind`:

@@ -137,6 +137,12 @@ fn DrawnSurvey.model_warnings(self, pace: Pace) -> List<Text> {
     found.push("the wind stays at {wind} m/s {words}")
   }
 
+  passes = Set.of(@clicks)
+  unmatched = passes.count(((name, at)) => not @is_on(name, at) or @monitored_wind(at) is none)
+  if not @monitored_winds().is_empty() and 100 * unmatched > 10 * passes.size {
+    found.push("more than 10% of passes")
+  }
+
   found
 }
 

@@ -791,3 +791,12 @@ test "many unmatched passes get a warning, counting both reasons together" with 
     "That covers 100% of matched passes (target 90%) and loses 150 kWh, 37.5% of the energy in the monitored time.",
   ])
 }
+
+test "unmatched passes get a warning just when they're more than a tenth" with scenarios {
+  (matched, detector_off, no_weather) = (each(0, 8, 9, 17, 18, 26, 27), each(0..=2), each(0..=2))
+  with_survey(() => {
+    ran = files_with(matched, detector_off, no_weather).run()
+    expect ran.exit_code == 0
+    expect ran.stderr.contains(many_unmatched) == (matched < 9 * (detector_off + no_weather))
+  })
+}
