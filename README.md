@@ -85,6 +85,7 @@ Some input is allowed, but is often a slip that skews the answer. It gets a line
 | most weather readings are further apart than `--interval` | an interval that's shorter than the logger's |
 | a detector that has clicks ran for more than 100 h without one | a missing export, or a microphone that died |
 | the wind never changes in more than 24 h of monitored time | a stuck anemometer |
+| more than 10% of passes are unmatched | a wrong time zone, or missing runs or weather |
 
 Smaller slips go unnoticed, and a real winter can set off the warning for 100 h without a click.
 
@@ -118,11 +119,12 @@ With `--crop-wind`:
 - Cropping never changes the chosen limits or the monthly schedule, their coverage or their cost.
 - Cropping keeps just the cells whose wind starts below the given speed. The whole survey's passes and hours in those, with the ones under "Not drawn", add up to the matched passes and the listening hours.
 
-The checks behind four of the warnings:
+The checks behind five of the warnings:
 - A power curve is judged to lack its low end just when the power at its lowest wind is more than 5% of its highest.
 - Weather is judged too sparse just when more than half of the spacings between neighboring readings are longer than `--interval`. Readings for the same time count once.
 - A detector is judged silent just when it ran at some moment and has no clicks at all.
 - The time before a detector's first click, between two neighbors or after its last is judged too long just when the detector ran for more than 100 h of it. Each such stretch is found once, in time order.
+- The unmatched passes are judged too many just when, for both reasons together, they're more than 10% of all passes.
 
 **Only tested:**
 - Reading the files and the options, and handing them from each proved step to the next.

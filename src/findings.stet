@@ -115,8 +115,9 @@ pub fn Findings.summary(self) -> Text {
   lines.join("\n")
 }
 
-// Points out input that's allowed, but is often a mistake that would skew the limits.
-pub fn warnings(given: Survey) -> List<Text> {
+// Points out input that's allowed, but is often a mistake that would skew the limits. There's no
+// tally if there was no listening time.
+pub fn warnings(given: Survey, tally: Tally?) -> List<Text> {
   var found = List<Text>()
   for detector in given.detectors {
     if not detector.passes.is_empty() and detector.running.spans.is_empty() {
@@ -154,7 +155,12 @@ pub fn warnings(given: Survey) -> List<Text> {
     )
   }
 
-  found + silence_warnings(given) + stuck_wind_warnings(monitored)
+  found += silence_warnings(given) + stuck_wind_warnings(monitored)
+  if tally is some(counts) and counts.has_many_unmatched() {
+    found.push("more than 10% of passes are unmatched, so check the time zones, runs and weather")
+  }
+
+  found
 }
 
 fn silence_warnings(given: Survey) -> List<Text> {

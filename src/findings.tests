@@ -153,7 +153,8 @@ test "each warning appears just when a plain model says so" (drawn: DrawnSurvey)
     return
   }
 
-  actual = warnings(drawn.survey(pace))
+  given = drawn.survey(pace)
+  actual = warnings(given, given.tally(grid.Steps { wind: 1, temperature: 1 }))
   expected = drawn.model_warnings(pace)
   expect actual.size == expected.size
   for index, start in expected { expect actual[index].starts_with(start) }

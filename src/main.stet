@@ -68,13 +68,14 @@ fn protect_inputs(options: Options) {
 fn run(options: Options) {
   protect_inputs(options)
   given = load_survey(options)
-  for warning in findings.warnings(given) {
+  tally = given.tally(grid.Steps { wind: options.wind_step, temperature: options.temperature_step })
+  for warning in findings.warnings(given, tally) {
     Log.line("batmap: warning: {system.unquoted_line(warning)}")
   }
 
-  tally = given.tally(grid.Steps { wind: options.wind_step, temperature: options.temperature_step })
+  counts = tally
     else fail Failure { message: "no detector was running while the weather was known" }
-  found = Findings(tally, options.target, options.crop_wind)
+  found = Findings(counts, options.target, options.crop_wind)
   (svg, summary) = if options.monthly {
     months = given.by_month(found.tally.grid, options.utc_offset else 0)
     monthly = MonthlyFindings(found, months, options.month_floor else 0)

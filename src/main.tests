@@ -34,11 +34,18 @@ fn with_survey(scene: fn()) {
 const all_files = "--clicks c --runs r --weather w --power p"
 const usual = "{all_files} --interval 30m"
 
+const many_unmatched =
+  "more than 10% of passes are unmatched, so check the time zones, runs and weather"
+
+// Two of the usual survey's five passes are unmatched.
+const usual_warning = "batmap: warning: {many_unmatched}"
+
 test "a survey that was worked out by hand" with scenarios {
   with_survey(() => {
     ran = run_command("{usual} --target 60")
     expect ran.exit_code == 0
     expect ran.stderr.lines() == [
+      usual_warning,
       "5 passes: 3 matched in 1.5 h of listening, 2 unmatched (1 outside running times, 1 without weather).",
       "Pause when wind is below 4.5 m/s and temperature is at least 16 °C.",
       "That covers 66.6% of matched passes (target 60%) and loses 50 kWh, 20% of the energy in the monitored time.",
@@ -49,7 +56,8 @@ test "a survey that was worked out by hand" with scenarios {
 test "the options change the passes and the grid" with scenarios {
   with_survey(() => {
     expect run_command(usual).stderr.contains("below 6.5 m/s and temperature is at least 14 °C")
-    expect run_command("{usual} --gap 5s").stderr.starts_with("4 passes: 2 matched")
+    expect run_command("{usual} --gap 5s").stderr
+      .starts_with("{usual_warning}\n4 passes: 2 matched")
     expect run_command("{usual} --wind-step 2 --temperature-step 5").stderr
       .contains("below 8 m/s and temperature is at least 10 °C")
   })
@@ -84,7 +92,7 @@ test "a detector that heard nothing still adds its hours" with scenarios {
     write_file("r", "{runs_csv}\nhedge,2026-08-01T22:00:00Z,2026-08-01T22:30:00Z")
     ran = run_command(usual)
     expect ran.stderr.starts_with(
-      "batmap: warning: {no_clicks("hedge")}\n5 passes: 3 matched in 2 h of listening"
+      "batmap: warning: {no_clicks("hedge")}\n{usual_warning}\n5 passes: 3 matched in 2 h of listening"
     )
     expect ran.stdout.contains("4 to 4.5 m/s, 16 to 18 °C: 2 passes in 1 h")
   })
@@ -111,9 +119,10 @@ test "a misspelled detector and a short power curve get warnings" with scenarios
   with_survey(() => {
     write_file("c", "{clicks_csv}\nMast,2026-08-01T22:05:00Z")
     write_file("p", "wind,power\n3,0\n5,200")
-    expect run_command(usual).stderr.lines()[..3] == [
+    expect run_command(usual).stderr.lines()[..4] == [
       "batmap: warning: detector \"Mast\" has clicks but no running times",
       "batmap: warning: the power curve ends at 5 m/s, so stronger winds count as no power",
+      usual_warning,
       "6 passes: 3 matched in 1.5 h of listening, 3 unmatched (2 outside running times, 1 without weather).",
     ]
   })
@@ -123,7 +132,7 @@ test "a run that ends as it starts is no running time, and so gets a warning if 
     with scenarios {
   with_survey(() => {
     write_file("r", "{runs_csv}\nhedge,2026-08-01T22:00:00Z,2026-08-01T22:00:00Z")
-    expect run_command(usual).stderr.starts_with("5 passes")
+    expect run_command(usual).stderr.starts_with("{usual_warning}\n5 passes")
     write_file("c", "{clicks_csv}\nhedge,2026-08-01T22:05:00Z")
     expect run_command(usual).stderr.lines()[0]
       == "batmap: warning: detector \"hedge\" has clicks but no running times"
@@ -142,7 +151,7 @@ test "a power curve that reaches all the monitored wind gets no warning" with sc
   with_survey(() => {
     write_file("p", "wind,power\n3,0\n6,200")
     write_file("w", "{weather_csv}\n2026-08-02T12:00:00Z,20,15")
-    expect run_command(usual).stderr.starts_with("5 passes")
+    expect run_command(usual).stderr.starts_with("{usual_warning}\n5 passes")
   })
 }
 
@@ -227,7 +236,7 @@ fn hourly() -> Files {
 
 test "hourly weather gets a warning, unless the interval is an hour" with scenarios {
   with_survey(() => {
-    expect_warnings(hourly().run(), [too_sparse], loses: "21.7 kWh, 9.18%")
+    expect_warnings(hourly().run(), [too_sparse, many_unmatched], loses: "21.7 kWh, 9.18%")
     expect_warnings(hourly().run("--interval 1h"), [], loses: "130 kWh, 9.18%")
   })
 }
@@ -239,7 +248,7 @@ test "one long spacing in two gets no warning, and nor does a detector that neve
     weather: winds_at([("20:00", "4"), ("20:10", "NA"), ("21:10", "8")]),
   }
 
-  with_survey(() => expect_warnings(files.run(), [], loses: "21.7 kWh, 11.2%"))
+  with_survey(() => expect_warnings(files.run(), [many_unmatched], loses: "21.7 kWh, 11.2%"))
 }
 
 fn no_clicks(name: Str) -> Text {
@@ -253,7 +262,9 @@ test "a detector with no clicks gets a warning, but not one whose clicks miss it
     runs: runs_until([("T1", "20:30"), ("T2", "20:30"), ("T3", "20:10")]),
   }
 
-  with_survey(() => expect_warnings(files.run(), [no_clicks("T1")], loses: "21.7 kWh, 9.18%"))
+  with_survey(
+    () => expect_warnings(files.run(), [no_clicks("T1"), many_unmatched], loses: "21.7 kWh, 9.18%")
+  )
 }
 
 test "a silent detector's name is escaped, and never cut short" with scenarios {
@@ -268,7 +279,7 @@ test "a silent detector's name is escaped, and never cut short" with scenarios {
   })
 }
 
-test "three slips at once get a warning each" with scenarios {
+test "several slips at once get a warning each" with scenarios {
   files = Files {
     ..hourly(),
     runs: runs_until([("T1", "23:00"), ("T2", "23:00")]),
@@ -276,7 +287,11 @@ test "three slips at once get a warning each" with scenarios {
   }
 
   with_survey(() => {
-    expect_warnings(files.run(), [no_clicks("T2"), starts_at_6, too_sparse], loses: "0 kWh, 0%")
+    expect_warnings(
+      files.run(),
+      [no_clicks("T2"), starts_at_6, too_sparse, many_unmatched],
+      loses: "0 kWh, 0%",
+    )
   })
 }
 
@@ -644,6 +659,7 @@ test "with --monthly, what's not drawn is for the whole survey" with scenarios {
 test "what's not drawn is given even with no matched passes" with scenarios {
   files = Files { ..files_of([stormy_evening]), clicks: "detector,time\nT1,2026-08-10T19:50:00Z" }
   expect_summary(files, each("--crop-wind 8", "--crop-wind 8 --monthly"), [
+    "batmap: warning: {many_unmatched}",
     "1 pass: 0 matched in 1 h of listening, 1 unmatched (1 outside running times, 0 without weather).",
     "No passes were matched, so no limits were chosen.",
     "Not drawn: 0 passes in 0.667 h of listening, at 8 m/s or more.",
@@ -770,9 +786,6 @@ test "wind that never changes gets a warning, whatever it did while nobody liste
     "That covers 100% of matched passes (target 90%) and loses 3.6 MWh, 50% of the energy in the monitored time.",
   ])
 }
-
-const many_unmatched =
-  "more than 10% of passes are unmatched, so check the time zones, runs and weather"
 
 // The matched passes come a minute apart from 20:00.
 fn files_with(matched: Int, detector_off: Int, no_weather: Int) -> Files {

@@ -85,6 +85,15 @@ pub fn Tally.unmatched(self) -> Int { @detector_off + @no_weather }
 
 spec fn Tally.counted(self) -> Int { @grid.passes() + @detector_off + @no_weather }
 
+pub fn Tally.has_many_unmatched(self) -> Bool {
+  claim result == (100 * (@detector_off + @no_weather) > 10 * @counted())
+
+  // Otherwise the limits rest on at least nine passes in ten.
+  claim result or 10 * @grid.passes() >= 9 * @counted()
+
+  10 * @unmatched() > @grid.total().passes + @unmatched()
+}
+
 // Whether the detector was running at this moment, in weather that belongs to the bin.
 spec fn listens_in(bin: Bin, time: Moment, running: Schedule, timeline: Timeline) -> Bool {
   covers(running.spans, time)
