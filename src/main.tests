@@ -813,3 +813,79 @@ test "unmatched passes get a warning just when they're more than a tenth" with s
     expect ran.stderr.contains(many_unmatched) == (matched < 9 * (detector_off + no_weather))
   })
 }
+
+fn spans_lines(file: Str, line: Int) -> Text {
+  "{file}: line {line}: a quoted cell spans lines, so any rows inside it are left out"
+}
+
+test "a file with ditto marks or a long note is read, and gets one warning" with scenarios {
+  files = Files {
+    clicks: """
+      detector,time,species
+      T1,2026-08-10T20:00:00Z,"Pip, maybe"
+      T1,2026-08-10T20:01:00Z,"
+      T1,2026-08-10T20:02:00Z,Pip
+      T1,2026-08-10T20:03:00Z,"
+      T1,2026-08-10T20:04:00Z,Noctule
+      T1,2026-08-10T20:05:00Z,"
+      T1,2026-08-10T20:06:00Z,"
+      """,
+    runs: """
+      detector,start,end,note
+      T1,2026-08-10T20:00:00Z,2026-08-10T20:20:00Z,"rain
+      at dusk"
+      """,
+    weather: """
+      time,wind,temperature
+      2026-08-10T20:00:00Z,4,15
+      2026-08-10T20:10:00Z,5,15
+      """,
+    power: straight_curve,
+  }
+
+  expect_summary(files, "", [
+    "batmap: warning: {spans_lines("c", 3)}",
+    "batmap: warning: {spans_lines("r", 2)}",
+    "4 passes: 4 matched in 0.333 h of listening, 0 unmatched (0 outside running times, 0 without weather).",
+    "Pause when wind is below 4.5 m/s and temperature is at least 14 °C.",
+    "That covers 100% of matched passes (target 90%) and loses 50 kWh, 33.3% of the energy in the monitored time.",
+  ])
+}
+
+test "a survey with every kind of damage gets its warnings in order" with scenarios {
+  files = Files {
+    clicks: """
+      detector,time,species
+      T1,2026-08-10T01:00:00Z,Pip
+      T1,2026-08-10T02:00:00Z,"
+      T1,2026-08-10T03:00:00Z,"
+      T1,2026-08-09T23:00:00Z,Pip
+      """,
+    runs: """
+      detector,start,end
+      T1,2026-08-10T00:00:00Z,2026-08-15T02:00:00Z
+      T2,2026-08-10T00:00:00Z,2026-08-15T02:00:00Z
+      """,
+    weather: """
+      time,wind,temperature
+      2026-08-10T00:00:00Z,4.25,15
+      2026-08-10T12:00:00Z,4.25,13
+      2026-08-11T00:00:00Z,NA,13
+      2026-08-11T12:00:00Z,4.25,11
+      """,
+    power: straight_curve,
+  }
+
+  expect_summary(files, "--interval 12h --monthly", [
+    "batmap: warning: {no_clicks("T2")}",
+    `batmap: warning: detector "T1" ran for 120 h without a click, from 2026-08-10`,
+    "batmap: warning: the wind stays at 4.25 m/s for 36 h of monitored time, from 2026-08-10",
+    "batmap: warning: {many_unmatched}",
+    "batmap: warning: {spans_lines("c", 3)}",
+    "3 passes: 2 matched in 72 h of listening, 1 unmatched (1 outside running times, 0 without weather).",
+    "August: pause when wind is below 4.5 m/s and temperature is at least 14 °C (100% of 2 passes, 4.5 MWh).",
+    "Not monitored: January, February, March, April, May, June, July, September, October, November, December.",
+    "That covers 100% of matched passes (target 90%) and loses 4.5 MWh, 33.3% of the energy in the monitored time.",
+    "One pair for all months would lose 4.5 MWh.",
+  ])
+}
