@@ -49,6 +49,8 @@
   - for each stretch of more than 100 h of a detector's running time before its first click, between neighboring clicks, or after its last. These are in order of name, and then time. Clicks outside its runs count, and so does running time without weather. `--gap` makes no difference. A detector with no clicks gets none of these.
   - for each stretch of more than 24 h of monitored time in which the wind, to three places, never changes. These are in time order. Unmonitored time neither counts nor ends a stretch, whatever the wind was then.
   - if there's any listening time, and more than 10% of all the passes are unmatched, counting both reasons together.
+  - for each file with a quoted cell that spans lines: clicks, runs, weather, then power. It has the file's name as given, and the line where the first such row begins, even if that's the header. A name that's given for two inputs gets one. The cell is still read.
+- If a file is refused, there are no warnings.
 - A warning's hours are written as in the summary, and its date is the UTC day on which the counted hours begin, whatever `--utc-offset` is.
 - `--out` is replaced whole or not at all, and can't be one of the inputs.
 - With `--crop-wind`:

@@ -889,3 +889,70 @@ test "a survey with every kind of damage gets its warnings in order" with scenar
     "One pair for all months would lose 4.5 MWh.",
   ])
 }
+
+table Note     | cell: Str {
+  bare         | "Pip"
+  quoted       | "\"Pip, \"\"maybe\""
+  two_lines    | "\"rain\nat dusk\""
+  only_a_break | "\"\r\n\""
+  inner_quote  | "\"3\"\"\n\nof snow\""
+}
+
+// What's added to one row of a file, and how its line ends.
+data Remark { note: Note = :bare, is_crlf: Bool = false, follows_blank_line: Bool = false }
+
+// Adds a column of notes. It also returns the line of the first row whose note has a line break.
+fn annotated(text: Str, remarks: [Remark]) -> (Text, Int?) {
+  var noted = "", starts = List<Int>()
+  for index, row in text.lines() {
+    remark = remarks.get(index) else Remark {}
+    ending = if remark.is_crlf { "\r\n" } else { "\n" }
+    if remark.follows_blank_line { noted.add(ending) }
+    if remark.note.cell.contains("\n") { starts.push(noted.count("\n") + 1) }
+    noted.add("{row},{remark.note.cell}{ending}")
+  }
+
+  (noted, starts.first())
+}
+
+test "notes change nothing, but for a warning at each file's first that spans lines" (
+  remarks: [List<Remark>; 4],
+) with scenarios {
+  with_survey(() => {
+    plain = Files {}.run()
+    var warnings = ""
+    for index, name in ["c", "r", "w", "p"] {
+      (text, first) =
+        annotated(read_file(name) else panic("it's one of the inputs"), remarks[index])
+      write_file(name, text)
+      if first is some(line) { warnings.add("batmap: warning: {spans_lines(name, line)}\n") }
+    }
+
+    expect plain.exit_code == 0
+    expect run_command(all_files) == CommandResult { ..plain, stderr: warnings + plain.stderr }
+  })
+}
+
+test "a cell that spans lines gets its warning even in a blank row, or with no listening time"
+    with scenarios {
+  with_survey(() => {
+    expect Files { weather: "time,wind,temperature\n,,\"\n\"" }.run() == CommandResult {
+      exit_code: 1,
+      stderr: "batmap: warning: {spans_lines("w", 2)}\n"
+        + "batmap: no detector was running while the weather was known\n",
+    }
+  })
+}
+
+test "a file that's two of the inputs gets one warning, by its name as given" with scenarios {
+  with_survey(() => {
+    plain = Files {}.run()
+    run = "{at("20:00")},{at("20:30")}"
+    write_file(
+      "both",
+      "detector,time,start,\"end\n\"\nT1,{at("20:01")},{run}\nT1,{at("20:11")},{run}",
+    )
+    expect run_command("--clicks ./both --runs ./both --weather w --power p").stderr
+      == "batmap: warning: {spans_lines("./both", 1)}\n{plain.stderr}"
+  })
+}
