@@ -86,6 +86,7 @@ Some input is allowed, but is often a slip that skews the answer. It gets a line
 | a detector that has clicks ran for more than 100 h without one | a missing export, or a microphone that died |
 | the wind never changes in more than 24 h of monitored time | a stuck anemometer |
 | more than 10% of passes are unmatched | a wrong time zone, or missing runs or weather |
+| a file has a quoted cell that spans lines | ditto marks (`"`), which swallow the rows between them |
 
 Smaller slips go unnoticed, and a real winter can set off the warning for 100 h without a click.
 
@@ -132,7 +133,7 @@ The checks behind five of the warnings:
 - That a run or a reading includes its start and not its end, since the claims and the code share that definition.
 - Where each month begins, which months count as monitored, and which schedules are on the monthly curve.
 - Dividing passes by hours, converting to hours and kWh, and the summary.
-- The rest of the warnings: finding monitored wind outside the curve, wind that never changes or clicks with no runs, the dates, printing each warning once and in the right words, and that none changes the result.
+- The rest of the warnings: finding monitored wind outside the curve, wind that never changes, clicks with no runs or cells that span lines, the dates, printing each warning once and in the right words, and that none changes the result.
 - That `--out` is replaced whole or not at all, and is never an input.
 - The whole picture. Tests read the SVG of generated surveys as a person would, against its own axes and legend. They check the outline's place, where a cropped map ends, each cell's shade, the curve's points, and that unmonitored cells look different from those with no bats. For one to twelve months, they also check that no labels or charts overlap, by estimated widths of text. No test renders it.
 

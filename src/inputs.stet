@@ -57,6 +57,20 @@ pub fn curve(text: Str) -> power.Curve {
   }
 }
 
+// Returns the line on which the first row with a line break in a cell begins. The text has to be
+// valid CSV, in which a line's quotes pair up unless a cell goes on past its end.
+pub fn first_row_to_span_lines(text: Str) -> Size? {
+  // Most files have no quotes, and one search is much quicker than one for each line.
+  if not text.has('"') { return none }
+  var number = 0
+  for line in text.split('\n') {
+    number += 1
+    if line.count("\"") % 2 == 1 { return number }
+  }
+
+  none
+}
+
 data Row { line: Size, names: [Text], cells: [Text] }
 
 // This reads the header itself, since `csv.named_reader` refuses a repeat of any name.

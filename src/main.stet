@@ -41,18 +41,30 @@ Options is cli.Cli { out as "-o --out" }
 // A run that can't go on, with the message for the user.
 data Failure { message: Text }
 
-fn load<T: Owned>(file: cli.File, parse: fn(Str) -> T fails inputs.Invalid) -> T {
+fn load<T: Owned>(
+  file: cli.File,
+  edit warnings: List<Text>,
+  parse: fn(Str) -> T fails inputs.Invalid,
+) -> T {
   text = io.read_text(file.path())
-  parse(text) catch e { fail Failure { message: "{file.text()}: {e.message}" } }
+  contents = parse(text) catch e { fail Failure { message: "{file.text()}: {e.message}" } }
+  if inputs.first_row_to_span_lines(text) is some(line) {
+    // One file may serve as several of the inputs.
+    warnings.push_unique(
+      "{file.text()}: line {line}: a quoted cell spans lines, so any rows inside it are left out"
+    )
+  }
+
+  contents
 }
 
-fn load_survey(options: Options) -> Survey {
-  clicks = load(options.clicks, inputs.clicks)
-  runs = load(options.runs, inputs.runs)
+fn load_survey(options: Options, edit warnings: List<Text>) -> Survey {
+  clicks = load(options.clicks, edit warnings, inputs.clicks)
+  runs = load(options.runs, edit warnings, inputs.runs)
   Survey {
     detectors: survey.detectors_from(clicks, runs, options.gap),
-    weather: load(options.weather, text => inputs.timeline(text, options.interval)),
-    turbine: load(options.power, inputs.curve),
+    weather: load(options.weather, edit warnings, text => inputs.timeline(text, options.interval)),
+    turbine: load(options.power, edit warnings, inputs.curve),
   }
 }
 
@@ -67,9 +79,10 @@ fn protect_inputs(options: Options) {
 
 fn run(options: Options) {
   protect_inputs(options)
-  given = load_survey(options)
+  var file_warnings = List<Text>()
+  given = load_survey(options, edit file_warnings)
   tally = given.tally(grid.Steps { wind: options.wind_step, temperature: options.temperature_step })
-  for warning in findings.warnings(given, tally) {
+  for warning in findings.warnings(given, tally) + file_warnings {
     Log.line("batmap: warning: {system.unquoted_line(warning)}")
   }
 
