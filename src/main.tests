@@ -1,6 +1,7 @@
 // These tests run the real main on a simulated machine.
 import time
 import server/scenarios { CommandResult, check_all_or_nothing, read_file, run_command, write_file }
+import ./viewer { Page, is_near }
 
 // Two passes in a calm, warm half hour, one in a windy one, and none in a cold one. Then there's
 // one with no weather, and one after the detector has stopped.
@@ -637,14 +638,14 @@ test "what's not drawn has every detector's hours, and no unmatched passes" with
   ])
 }
 
-test "with --monthly, what's not drawn is for the whole survey" with scenarios {
-  files = files_of([
-    stormy_evening,
-    Evening { date: "2026-10-10", readings: [(4, 11, 9), (9, 11, 0), (14, 7, 1)] },
-    Evening { date: "2026-11-10", readings: [(18, 5, 0), (20, 5, 0)] },
-  ])
+const stormy_autumn = [
+  stormy_evening,
+  Evening { date: "2026-10-10", readings: [(4, 11, 9), (9, 11, 0), (14, 7, 1)] },
+  Evening { date: "2026-11-10", readings: [(18, 5, 0), (20, 5, 0)] },
+]
 
-  expect_summary(files, "--monthly --crop-wind 10", [
+test "with --monthly, what's not drawn is for the whole survey" with scenarios {
+  expect_summary(files_of(stormy_autumn), "--monthly --crop-wind 10", [
     "20 passes: 20 matched in 1.83 h of listening, 0 unmatched (0 outside running times, 0 without weather).",
     "August: pause when wind is below 5.5 m/s and temperature is at least 14 °C (90% of 10 passes, 150 kWh).",
     "October: pause when wind is below 4.5 m/s and temperature is at least 10 °C (90% of 10 passes, 50 kWh).",
@@ -664,6 +665,51 @@ test "what's not drawn is given even with no matched passes" with scenarios {
     "No passes were matched, so no limits were chosen.",
     "Not drawn: 0 passes in 0.667 h of listening, at 8 m/s or more.",
   ])
+}
+
+fn expect_maps_to_end_at(wind: F64, svg: Str, headings: [Str]) {
+  page = Page(svg)
+  for heading in headings {
+    map = page.chart(heading)
+    expect is_near(map.across.pixel(wind), map.frame.right())
+  }
+
+  expect page.outlines().all(outline => not outline.is_open)
+}
+
+test "a cropped map runs on to the wind limit" with scenarios {
+  files = files_of([stormy_evening])
+  with_survey(() => {
+    ran = files.run("--crop-wind 4")
+    expect_maps_to_end_at(5.5, ran.stdout, ["Passes per listening hour"])
+    expect ran.stderr
+      == files.run().stderr + "Not drawn: 1 pass in 0.667 h of listening, at 5.5 m/s or more.\n"
+  })
+}
+
+test "with --monthly, every cropped map runs on to the highest month's limit" with scenarios {
+  files = files_of(stormy_autumn)
+  with_survey(() => {
+    ran = files.run("--monthly --crop-wind 5")
+    expect_maps_to_end_at(5.5, ran.stdout, [
+      "August: pause when wind is below 5.5 m/s and temperature is at least 14 °C",
+      "October: pause when wind is below 4.5 m/s and temperature is at least 10 °C",
+      "November: no pause",
+    ])
+
+    expect ran.stderr
+      == files.run("--monthly").stderr
+        + "Not drawn: 2 passes in 1.33 h of listening, at 5.5 m/s or more.\n"
+  })
+}
+
+test "a crop changes nothing if the pause reaches the grid's end" with scenarios {
+  files = files_of([Evening { date: "2026-08-10", readings: [(4, 15, 1), (5, 15, 1)] }])
+  with_survey(() => {
+    ran = files.run("--crop-wind 2")
+    expect_maps_to_end_at(5.5, ran.stdout, ["Passes per listening hour"])
+    expect ran == files.run()
+  })
 }
 
 test "a crop at or past the grid's end changes nothing" with scenarios {
