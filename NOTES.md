@@ -1,7 +1,7 @@
 # Notes
 
 ## Open questions
-- Should `--crop-wind` be allowed to hide paused cells? The ticket doesn't mention a crop below the chosen wind limit. For now the map ends where it was asked to, and the outline is left open there (rule 6). The other choice is to extend the map to the limit.
+None.
 
 ## Rules that must always hold
 1. Each pass is counted once, in a cell or as unmatched.
@@ -9,7 +9,7 @@
 3. The chosen limits cover at least the target share of matched passes.
 4. No pair of limits on the grid meets the target for less lost energy.
 5. Conditions that were never monitored look different from conditions with no bats.
-6. The outline encloses exactly the cells in which the chosen limits pause the blades. If they go on past the end of a cropped map, it runs to that end and is left open there, so it never shows a wind limit that wasn't chosen.
+6. The outline encloses exactly the cells in which the chosen limits pause the blades, cropped or not.
 7. Each pass, hour and kWh is in the cell of its own weather, and a cell with passes has listening time.
 8. The curve shows the most coverage that limits on the grid give for each cost, and goes through the chosen limits. With `--monthly`, it has one point for each distinct schedule that would be chosen, under the same floor, for the whole-number targets from 1 to 100 and the given target.
 9. Each warning appears exactly when its condition is met.
@@ -55,8 +55,9 @@
 - `--out` is replaced whole or not at all, and can't be one of the inputs.
 - With `--crop-wind`:
   - The map ends at that speed, rounded up to a multiple of `--wind-step`, or at the grid's own end if that's sooner.
+  - It runs on to the chosen wind limit if that's higher. With `--monthly`, every map runs on to the highest month's, and the one pair for all months plays no part.
   - Cells that are left off still count toward the temperature axis and the color scale.
-  - The "Not drawn" line comes last whenever cells are left off, even with no matched passes. It's for the whole survey, and makes the picture one line taller.
+  - The "Not drawn" line comes last whenever cells are left off, even with no matched passes. It's for the whole survey, gives the map's real end, and makes the picture one line taller.
   - A map whose monitored cells are all left off is still drawn, all hatched. That goes for a month's too.
 - With `--monthly`:
   - Listening time and energy are split exactly at the noon that begins a month, and that moment is in the new month. A pass goes by its first click.

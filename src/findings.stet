@@ -25,6 +25,9 @@ pub fn Findings.new(take tally: Tally, target: Target, crop: CropWind? = none) -
   claim result.total.energy == result.tally.grid.energy()
   claim result.chosen.is_cheapest_for(target, result.tally.grid)
 
+  // No cell in which the blades pause is left off the map.
+  claim result.chosen.limits.wind_edge <= result.drawn_winds.bands
+
   // The maps keep the grid's edges, and have just those bands that start below the crop.
   claim result.drawn_winds.bands <= result.tally.grid.winds.bands
   claim every index: Int {

@@ -7,7 +7,9 @@ import ./year_plan { Floor }
 type Nights = List<Night> where 1 <= it.size <= 8
 data Sample { nights: Nights, target: Target, floor: Floor? }
 
-fn Sample.findings(self) -> MonthlyFindings { findings_of(@nights, @target, @floor else 0) }
+fn Sample.findings(self, crop: CropWind? = none) -> MonthlyFindings {
+  findings_of(@nights, @target, @floor else 0, crop)
+}
 
 fn heading_of(page: Page, month: Month) -> Element? {
   page.elements.first_where(
@@ -28,7 +30,7 @@ test "every month's map is cropped alike, and the schedule and the curve stay" (
   crop: Crop,
 ) {
   plain = sample.findings()
-  found = findings_of(sample.nights, sample.target, sample.floor else 0, crop)
+  found = sample.findings(crop)
   expect found.chosen == plain.chosen and found.curve == plain.curve
   expect_own_months(sample, found)
 }
@@ -73,8 +75,11 @@ fn expect_own_months(sample: Sample, found: MonthlyFindings) {
   }
 }
 
-test "read against its axes, each month that pauses has its own outline" (sample: Sample) {
-  found = sample.findings()
+test "read against its axes, each month that pauses has its own outline" (
+  sample: Sample,
+  crop: Crop,
+) {
+  found = each(sample.findings(), sample.findings(crop))
   page = Page(draw(found))
   key = page.swatch("Blades paused")
   color = key.attributes.get("stroke") else panic("the key has no outline")
@@ -88,6 +93,7 @@ test "read against its axes, each month that pauses has its own outline" (sample
     temperature = totals.temperatures.edge(limits.temperature_edge)
     warmest = totals.temperatures.edge(totals.temperatures.bands)
     expect coincide(outlines[at].frame(), place_on(map, 0, wind, temperature, warmest))
+    expect outlines[at].frame().right() <= map.frame.right()
   }
 }
 

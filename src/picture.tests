@@ -77,8 +77,8 @@ fn Sample.findings(self, crop: CropWind? = none) -> Findings {
 
 const map_heading = "Passes per listening hour"
 
-test "read against the axes, the outline shows the chosen limits" (sample: Sample) {
-  found = sample.findings()
+test "read against the axes, the outline shows the chosen limits" (sample: Sample, crop: Crop) {
+  found = each(sample.findings(), sample.findings(crop))
   page = Page(draw(found))
   map = page.chart(map_heading)
   expect (map.across.name, map.up.name) == ("Wind speed (m/s)", "Temperature (°C)")
@@ -94,6 +94,7 @@ test "read against the axes, the outline shows the chosen limits" (sample: Sampl
     temperature = totals.temperatures.edge(limits.temperature_edge)
     warmest = totals.temperatures.edge(totals.temperatures.bands)
     expect coincide(outline.frame(), place_on(map, 0, wind, temperature, warmest))
+    expect outline.frame().right() <= map.frame.right()
     expect outline.has("fill", "none") and outline.number("stroke-width") >= 1
     advice =
       "Pause when wind is below {F64(wind)} m/s and temperature is at least {F64(temperature)} °C."
