@@ -33,7 +33,7 @@ Each input is one CSV file in UTF-8, with a header. Rows may be in any order, an
 | `--interval` | `10m` | the longest that a reading lasts, so use `1h` for hourly weather |
 | `--wind-step` | `0.5` | a cell's width in m/s |
 | `--temperature-step` | `2` | a cell's height in °C |
-| `--crop-wind` | off | the speed in m/s at which the map ends, from 0.1 to 120 with at most three decimal places |
+| `--crop-wind` | off | the speed in m/s at which the map ends unless the wind limit is higher, from 0.1 to 120 with at most three decimal places |
 | `--monthly` | off | choose limits for each month |
 | `--month-floor` | `0` | with `--monthly`, the percentage of its own matched passes that each month has to cover, from 0 to 100 with at most one decimal place |
 | `--utc-offset` | `0` | with `--monthly`, the whole hours that the local clock is ahead of UTC, from -12 to 14 |
@@ -44,7 +44,7 @@ One storm can stretch the wind axis until the cells are too narrow to show their
 
     Not drawn: 0 passes in 21.3 h of listening, at 12 m/s or more.
 
-If the wind limit is past the map's end, the outline is left open on that side.
+A crop never hides paused cells. If the chosen wind limit is higher, the map runs on to it, and with `--monthly` every map runs on to the highest month's. "Not drawn" gives the real end, and is left out if nothing is left off.
 
 It exits with 1 if a file can't be used, and with 2 for a wrong or repeated option, or one that needs `--monthly` and lacks it. [NOTES.md](NOTES.md) has the finer rules, such as the hours over which lost energy is counted.
 
@@ -118,7 +118,7 @@ With `--monthly`:
 
 With `--crop-wind`:
 - Cropping never changes the chosen limits or the monthly schedule, their coverage or their cost.
-- Cropping keeps just the cells whose wind starts below the given speed. The whole survey's passes and hours in those, with the ones under "Not drawn", add up to the matched passes and the listening hours.
+- Cropping keeps just the cells whose wind starts below the given speed or the chosen wind limit, which with `--monthly` is the highest month's. The whole survey's passes and hours in those, with the ones under "Not drawn", add up to the matched passes and the listening hours.
 
 The checks behind five of the warnings:
 - A power curve is judged to lack its low end just when the power at its lowest wind is more than 5% of its highest.

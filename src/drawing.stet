@@ -34,14 +34,6 @@ pub fn Frame.outlined(self, stroke: Literal, thickness: F64) -> Html {
     """
 }
 
-// Draws the top, the left side and the bottom.
-pub fn Frame.outlined_open(self, stroke: Literal, thickness: F64) -> Html {
-  """
-    <path d='M{px(@right())} {px(@top)}H{px(@left)}V{px(@bottom())}H{px(@right())}'
-      fill='none' stroke='{stroke}' stroke-width='{px(thickness)}'/>
-    """
-}
-
 pub fn line(x1: F64, y1: F64, x2: F64, y2: F64, stroke: Literal) -> Html {
   "<line x1='{px(x1)}' y1='{px(y1)}' x2='{px(x2)}' y2='{px(y2)}' stroke='{stroke}'/>\n"
 }

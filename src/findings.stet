@@ -13,13 +13,14 @@ pub data Findings {
   tally: Tally,
   total: Cell,
   target: Target,
+  crop: CropWind?,
   chosen: Plan,
-  drawn_winds: Axis,  // as much of the grid's wind axis as the maps show
+  drawn_winds: Axis,  // as much of the grid's wind axis as the map of these limits shows
 }
 
 pub fn Findings.new(take tally: Tally, target: Target, crop: CropWind? = none) -> Findings {
-  // What's reported comes from this tally and this target.
-  claim result.tally == old tally and result.target == target
+  // What's reported comes from this tally, this target and this crop.
+  claim result.tally == old tally and result.target == target and result.crop == crop
   claim result.total.passes == result.tally.grid.passes()
   claim result.total.listening_micros == result.tally.grid.listening_micros()
   claim result.total.energy == result.tally.grid.energy()
@@ -27,25 +28,37 @@ pub fn Findings.new(take tally: Tally, target: Target, crop: CropWind? = none) -
 
   // No cell in which the blades pause is left off the map.
   claim result.chosen.limits.wind_edge <= result.drawn_winds.bands
+  claim is_cropped(result.drawn_winds, result.tally.grid.winds, crop, [result.chosen])
 
-  // The maps keep the grid's edges, and have just those bands that start below the crop.
-  claim result.drawn_winds.bands <= result.tally.grid.winds.bands
-  claim every index: Int {
-    result.drawn_winds.edge_units(index) == result.tally.grid.winds.edge_units(index)
-  }
-
-  claim every band in 0..result.tally.grid.winds.bands {
-    (band >= result.drawn_winds.bands)
-      == (crop is some(end) and result.tally.grid.winds.edge_units(band) >= end.units)
-  }
-
+  chosen = pausing.cheapest(tally.grid, target)
   Findings {
     total: tally.grid.total(),
     target,
-    chosen: pausing.cheapest(tally.grid, target),
-    drawn_winds: if crop is some(end) { tally.grid.winds.cropped(end) } else { tally.grid.winds },
+    crop,
+    chosen,
+    drawn_winds: winds_to_draw(tally.grid.winds, crop, [chosen]),
     tally,
   }
+}
+
+// Whether the maps keep the grid's edges, and have just those bands that start below the crop or
+// that one of the plans pauses in.
+pub spec fn is_cropped(drawn: Axis, winds: Axis, crop: CropWind?, plans: [Plan]) -> Bool {
+  drawn.bands <= winds.bands
+    and (every index: Int { drawn.edge_units(index) == winds.edge_units(index) })
+    and every band in 0..winds.bands {
+      (band >= drawn.bands)
+        == (crop is some(end)
+          and winds.edge_units(band) >= end.units
+          and every plan in plans { band >= plan.limits.wind_edge })
+    }
+}
+
+pub fn winds_to_draw(winds: Axis, crop: CropWind?, plans: [Plan]) -> Axis {
+  claim is_cropped(result, winds, crop, plans)
+
+  end = crop else return winds
+  winds.cropped(end, kept: plans.map(plan => plan.limits.wind_edge).max() else 0)
 }
 
 pub proof fn cropping_keeps_the_plan(tally: Tally, target: Target, crop: CropWind) {
@@ -88,27 +101,29 @@ pub fn Findings.accounting(self) -> Text {
     + "running times, {@tally.no_weather.with_commas()} without weather)."
 }
 
-spec fn Findings.drawn(self, amount: fn(Cell) -> Int) -> Int {
-  @tally.grid.columns[..@drawn_winds.bands].sum(column => column.sum(cell => amount(cell)))
+spec fn Findings.drawn(self, winds: Axis, amount: fn(Cell) -> Int) -> Int {
+  @tally.grid.columns[..winds.bands].sum(column => column.sum(cell => amount(cell)))
 }
 
-// The total of the cells that are cropped off the map, if there are any.
-fn Findings.left_off(self) -> Cell? {
-  claim (result is none) == (@drawn_winds.bands == @tally.grid.winds.bands)
+// The total of the cells that are past the end of this axis, if there are any.
+fn Findings.left_off(self, winds: Axis) -> Cell? {
+  claim (result is none) == (winds.bands == @tally.grid.winds.bands)
 
   // With the drawn cells, they make up all the matched passes and all the listening time.
-  claim (result?.passes else 0) + @drawn(cell => cell.passes) == @tally.grid.passes()
-  claim (result?.listening_micros else 0) + @drawn(cell => cell.listening_micros)
+  claim (result?.passes else 0) + @drawn(winds, cell => cell.passes) == @tally.grid.passes()
+  claim (result?.listening_micros else 0) + @drawn(winds, cell => cell.listening_micros)
     == @tally.grid.listening_micros()
 
-  columns = @tally.grid.columns[@drawn_winds.bands..]
+  columns = @tally.grid.columns[winds.bands..]
   if columns.is_empty() { none } else { grid.total_of(columns) }
 }
 
-pub fn Findings.not_drawn(self) -> Text? {
-  rest = try @left_off()
+pub fn Findings.not_drawn(self) -> Text? { @not_drawn_on(@drawn_winds) }
+
+pub fn Findings.not_drawn_on(self, winds: Axis) -> Text? {
+  rest = try @left_off(winds)
   "Not drawn: {pass_count(rest.passes)} in {rounded(rest.hours())} h of listening, "
-    + "at {weather.show(@drawn_winds.edge(@drawn_winds.bands))} m/s or more."
+    + "at {weather.show(winds.edge(winds.bands))} m/s or more."
 }
 
 pub fn Findings.summary(self) -> Text {

@@ -40,13 +40,15 @@ fn Axis.band_of(self, value: Measure) -> Int {
   value.units.floor_div(@step.units) - @first
 }
 
-// Keeps the bands that start below this value, which has to be above the axis's own start.
-pub fn Axis.cropped(self, end: Measure) -> Axis {
+// Keeps the bands that start below `end`, and never crops off any of the first `kept`.
+pub fn Axis.cropped(self, end: Measure, kept: Size) -> Axis {
   claim result.bands <= @bands
   claim every index: Int { result.edge_units(index) == @edge_units(index) }
-  claim every band in 0..@bands { (band < result.bands) == (@edge_units(band) < end.units) }
+  claim every band in 0..@bands {
+    (band < result.bands) == (band < kept or @edge_units(band) < end.units)
+  }
 
-  Axis { ..self, bands: min(@bands, end.units.ceil_div(@step.units) - @first) }
+  Axis { ..self, bands: min(@bands, max(kept, end.units.ceil_div(@step.units) - @first)) }
 }
 
 pub data Cell {

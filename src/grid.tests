@@ -28,7 +28,8 @@ test "the grid has a cell for whatever it was made to cover" (a: Conditions, b: 
 test "a cropped axis ends at the next edge up, and never grows" {
   winds = grid_for([Conditions { wind: 0.7, temperature: 0 }]).winds
   ends: [Measure; 7] = [0.1, 0.299, 0.3, 0.301, 0.7, 0.701, 120]
-  expect ends.map(end => winds.cropped(end).bands) == [1, 3, 3, 4, 7, 8, 8]
+  expect ends.map(end => winds.cropped(end, kept: 0).bands) == [1, 3, 3, 4, 7, 8, 8]
+  expect ends.map(end => winds.cropped(end, kept: 5).bands) == [5, 5, 5, 5, 7, 8, 8]
 }
 
 test "a rate needs listening time" {

@@ -58,14 +58,14 @@ pub const hatching: Html = """
 // Where a map goes, and how much of the grid it shows.
 pub type Layout { plot: Frame, winds: Axis, temperatures: Axis }
 
-pub fn Layout.new(plot: Frame, found: Findings) -> Layout {
-  Layout { plot, winds: found.drawn_winds, temperatures: found.tally.grid.temperatures }
+pub fn Layout.new(plot: Frame, winds: Axis, totals: Grid) -> Layout {
+  Layout { plot, winds, temperatures: totals.temperatures }
 }
 
 pub fn draw(found: Findings) -> Html {
   palette = Palette([found.tally.grid])
   heading = whole_plot.heading("Passes per listening hour")
-  layout = Layout(whole_plot, found)
+  layout = Layout(whole_plot, found.drawn_winds, found.tally.grid)
   var svg = Html.join([hatching, layout.chart(heading, found.tally.grid, palette)])
   if found.total.passes > 0 {
     svg.add("<g id='paused'>{layout.paused_area(found.chosen.limits)}</g>")
@@ -94,11 +94,9 @@ pub fn Layout.chart(self, heading: Html, totals: Grid, palette: Palette) -> Html
 }
 
 pub fn Layout.paused_area(self, limits: Limits) -> Html {
-  windy = min(limits.wind_edge, @winds.bands)
-  frame = @area(0, windy, limits.temperature_edge, @temperatures.bands)
+  require limits.wind_edge <= @winds.bands
 
-  // If the pause goes on past the map's end, a line there would read as the wind limit.
-  outline(frame, is_open: windy < limits.wind_edge)
+  outline(@area(0, limits.wind_edge, limits.temperature_edge, @temperatures.bands))
 }
 
 fn share(axis: Axis, edge: Int) -> F64 { F64(edge) / F64(axis.bands) }
@@ -155,12 +153,8 @@ fn corner_mark(frame: Frame, fill: Literal) -> Html {
 }
 
 // The white edge keeps the outline clear on any shade.
-fn outline(frame: Frame, is_open: Bool = false) -> Html {
-  if is_open {
-    Html.join([frame.outlined_open("white", 5.5), frame.outlined_open(accent, 3)])
-  } else {
-    Html.join([frame.outlined("white", 5.5), frame.outlined(accent, 3)])
-  }
+fn outline(frame: Frame) -> Html {
+  Html.join([frame.outlined("white", 5.5), frame.outlined(accent, 3)])
 }
 
 // Labels every edge if there's room, and otherwise every second, fifth, tenth and so on from zero.

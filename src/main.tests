@@ -615,7 +615,7 @@ test "--crop-wind is rounded up to a cell's edge, and the summary says what's le
     ("12", "Not drawn: 1 pass in 0.5 h of listening, at 12 m/s or more."),
     ("12.1", "Not drawn: 0 passes in 0.167 h of listening, at 12.5 m/s or more."),
     ("11.501", "Not drawn: 1 pass in 0.5 h of listening, at 12 m/s or more."),
-    ("0.1", "Not drawn: 10 passes in 1 h of listening, at 0.5 m/s or more."),
+    ("0.1", "Not drawn: 1 pass in 0.667 h of listening, at 5.5 m/s or more."),
   )
 
   expect_summary(files_of([stormy_evening]), "--crop-wind {speed}", [
@@ -674,7 +674,7 @@ fn expect_maps_to_end_at(wind: F64, svg: Str, headings: [Str]) {
     expect is_near(map.across.pixel(wind), map.frame.right())
   }
 
-  expect page.outlines().all(outline => not outline.is_open)
+  expect page.outlines().size == headings.count(heading => not heading.ends_with("no pause"))
 }
 
 test "a cropped map runs on to the wind limit" with scenarios {

@@ -1,7 +1,7 @@
 // What a survey shows month by month, and the words for it.
 import ./calendar { Month }
 import ./findings { CropWind, Findings, energy, pass_count }
-import ./grid { Grid }
+import ./grid { Axis, Grid }
 import ./pausing { Percent, Target }
 import ./survey { Tally }
 import ./year_plan { Floor, Shortlist, YearPlan }
@@ -11,6 +11,7 @@ pub data MonthlyFindings {
   months: List<Grid>,  // all twelve, January first
   chosen: YearPlan,
   curve: List<YearPlan>,  // from the cheapest up
+  drawn_winds: Axis,      // as much of the grid's wind axis as the months' maps show
 }
 
 pub fn MonthlyFindings.new(
@@ -22,11 +23,18 @@ pub fn MonthlyFindings.new(
   claim result.whole == old whole and result.months == old months
   claim result.chosen.is_cheapest_for(result.whole.target, result.months, floor)
 
+  // No cell in which any month pauses is left off the maps.
+  claim findings.is_cropped(
+    result.drawn_winds, result.whole.tally.grid.winds, result.whole.crop, result.chosen.plans,
+  )
+
   shortlist = Shortlist(months, floor)
   targets = List.filled_by(100, at => Percent(at + 1)) + [whole.target]
   var curve = targets.sorted().map(target => shortlist.cheapest(target))
   curve.dedup()
-  MonthlyFindings { chosen: shortlist.cheapest(whole.target), curve, whole, months }
+  chosen = shortlist.cheapest(whole.target)
+  drawn_winds = findings.winds_to_draw(whole.tally.grid.winds, whole.crop, chosen.plans)
+  MonthlyFindings { chosen, curve, drawn_winds, whole, months }
 }
 
 pub proof fn cropping_keeps_the_schedule(
@@ -83,10 +91,12 @@ pub fn MonthlyFindings.conclusions(self) -> List<Text> {
   lines
 }
 
+pub fn MonthlyFindings.not_drawn(self) -> Text? { @whole.not_drawn_on(@drawn_winds) }
+
 pub fn MonthlyFindings.summary(self) -> Text {
   if @whole.total.passes == 0 { return @whole.summary() }
   month_lines = @monitored().map(month => @month_line(month))
   var lines = [@whole.accounting()] + month_lines + @conclusions()
-  if @whole.not_drawn() is some(line) { lines.push(line) }
+  if @not_drawn() is some(line) { lines.push(line) }
   lines.join("\n")
 }

@@ -46,10 +46,11 @@ test "what's cropped off gets one last line, for all the months together" {
   nights = [
     Night { month: 4, wind: 5, passes: 7 },
     Night { month: 4, wind: 6, passes: 1000 },
-    Night { month: 5, wind: 11, passes: 234, minutes: 20 },
+    Night { month: 5, wind: 11, passes: 234, minutes: 20, kwh: 20 },
   ]
 
-  (plain, cropped) = (findings_of(nights), findings_of(nights, crop: 4.5))
+  // The target is low, so that the limits stay below the crop.
+  (plain, cropped) = (findings_of(nights, target: 0.5), findings_of(nights, target: 0.5, crop: 4.5))
   line = "Not drawn: 1,234 passes in 10.3 h of listening, at 6 m/s or more."
   expect cropped.summary() == "{plain.summary()}\n{line}"
   expect cropped.whole.summary() == "{plain.whole.summary()}\n{line}"

@@ -25,7 +25,7 @@ fn plot_of(panel: Int, header_height: Int) -> Frame {
 
 pub fn draw(found: MonthlyFindings) -> Text {
   var lines = [found.whole.accounting()] + found.conclusions(), header_height = usual_header_height
-  if found.whole.not_drawn() is some(words) {
+  if found.not_drawn() is some(words) {
     lines.push(words)
     header_height += line_height
   }
@@ -56,7 +56,7 @@ fn month_map(plot: Frame, found: MonthlyFindings, month: Month, palette: Palette
     plot.heading_with_note(found.advice(month), found.coverage_and_cost(month))
   }
 
-  layout = heat_map.Layout(plot, found.whole)
+  layout = heat_map.Layout(plot, found.drawn_winds, found.whole.tally.grid)
   limits = found.chosen.plans[month].limits
   var svg = layout.chart(heading, found.months[month], palette)
   if not limits.never_pause() {

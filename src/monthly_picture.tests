@@ -40,7 +40,7 @@ fn expect_own_months(sample: Sample, found: MonthlyFindings) {
   never_monitored = page.fill_of(page.swatch("Never monitored").frame())
   no_bats = page.fill_of(page.swatch("Monitored, no bats").frame())
   shades = legend_shades(page)
-  (winds, temperatures) = (found.whole.drawn_winds, found.whole.tally.grid.temperatures)
+  (winds, temperatures) = (found.drawn_winds, found.whole.tally.grid.temperatures)
   for month in calendar.months {
     nights = sample.nights.filter(each => each.month == month)
     expect (heading_of(page, month) is none) == nights.is_empty()
@@ -189,21 +189,39 @@ test "from one month to twelve, no labels or charts overlap or leave the page" {
   }
 }
 
-test "a month that's all cropped off keeps its map and its outline, and still sets the scale" {
-  nights = summer[..] + [Night { month: 10, wind: 11, passes: 9000, minutes: 60 }]
-  page = Page(draw(findings_of(nights, crop: 5)))
+test "a month that's all cropped off keeps its map, and still sets the scale" {
+  nights = summer[..] + [Night { month: 10, wind: 11, passes: 9000, minutes: 60, kwh: 500 }]
+  page = Page(draw(findings_of(nights, target: 5, crop: 5)))
   map = map_of(page, 10) else panic("it was monitored")
   expect coincide(map.frame, place_on(map, 0, 6, 10, 15))
   expect page.paint.count(((frame, _)) => viewer.overlap(frame, map.frame)) == 1
   expect not page.all("title").any(each => each.text.starts_with("10 to 12 m/s"))
-  [outline] = page.outlines() else panic("only November pauses")
-  expect outline.is_open and coincide(outline.frame, map.frame)
+  [outline] = page.outlines() else panic("only July pauses")
+  expect not viewer.overlap(outline, map.frame)
   expect legend_shades(page) == legend_shades(Page(draw(findings_of(nights))))
+}
+
+test "the months' limits set the maps' end, whether one pair's would be higher or lower" {
+  // A dear night in June steers one pair away from the month that's cheapest to pause in.
+  (dear, july_kwh, one_pair, end) = each((4, 20, 8, 4), (6, 5, 4, 8))
+  may = Night { month: 4, wind: 3, temperature: 0, passes: 1 }
+  july = Night { month: 6, wind: 7, temperature: 10, passes: 1, kwh: u16(july_kwh) }
+  june = Night { ..if dear == may.month { may } else { july }, month: 5, passes: 0, kwh: 500 }
+  found = findings_of([may, june, july, Night { ..june, wind: 11 }], target: 50, crop: 1)
+  expect found.whole.advice().contains("below {one_pair} m/s")
+  expect found.summary().ends_with("at {end} m/s or more.")
+
+  page = Page(draw(found))
+  expect page.all("text").any(each => each.text.ends_with("at {end} m/s or more."))
+  for month in found.monitored() {
+    map = map_of(page, month) else panic("it was monitored")
+    expect is_near(map.across.pixel(F64(end)), map.frame.right())
+  }
 }
 
 test "the line for what's not drawn is clear of the rest, with or without passes" {
   passes: u16 = each(0, 2)
-  nights = [Night { month: 2, passes }]
+  nights = [Night { month: 2, passes }, Night { month: 2, wind: 0, passes: 9 * passes }]
   page = Page(draw(findings_of(nights, crop: 2)))
   expect page.shows_clearly("Not drawn: {passes} passes in 10 h of listening, at 2 m/s or more.")
   expect draw(findings_of(nights, crop: 2.001)) == draw(findings_of(nights))

@@ -229,7 +229,8 @@ test "the background is painted first, and nothing is placed off the page" (samp
 
 // Where the map should end, going by NOTES.md alone.
 fn Sample.map_end(self, crop: Crop) -> Measure {
-  var end: Measure = 0
+  plain = @findings()
+  var end = plain.tally.grid.winds.edge(plain.chosen.limits.wind_edge)
   while end < crop and @spells.any(each => each.conditions().wind >= end) { end += @wind.step }
   end
 }
@@ -269,13 +270,14 @@ fn cell_titles(page: Page) -> List<Text> {
   page.all("title").map(each => each.text).filter(text => text.ends_with(" h"))
 }
 
-test "the outline is left open just when the wind limit is past the map's end" {
+test "the outline is closed at the wind limit, whether the crop is below, at or above it" {
   // The wind limit is 4 m/s.
   storm = Spell { ..one_night.spells[0], wind: 12, temperature: 0, passes: 0 }
   sample = Sample { ..one_night, spells: one_night.spells + [storm] }
-  (crop, windy, is_open) = each((2, 2, true), (3, 4, false), (4, 4, false), (6, 4, false))
+  (crop, end) = each((2, 4), (3, 4), (4, 4), (6, 6))
   page = Page(draw(sample.findings(Measure(crop))))
+  map = page.chart(map_heading)
   [outline] = page.outlines() else panic("there isn't just one outline")
-  expect coincide(outline.frame, place_on(page.chart(map_heading), 0, Measure(windy), 4, 6))
-  expect outline.is_open == is_open
+  expect coincide(outline, place_on(map, 0, 4, 4, 6))
+  expect is_near(map.across.pixel(F64(end)), map.frame.right())
 }

@@ -223,22 +223,11 @@ pub fn Page.shows_clearly(self, words: Str) -> Bool {
     and parts.count(part => overlap(part, space)) == 1
 }
 
-// An open outline lacks its right side.
-pub data Outline { frame: Frame, is_open: Bool }
-
-// Returns the outlines that have the color of the legend's.
-pub fn Page.outlines(self) -> List<Outline> {
+// Returns the closed outlines that have the color of the legend's.
+pub fn Page.outlines(self) -> List<Frame> {
   key = @swatch("Blades paused")
   color = key.attributes.get("stroke") else panic("the key has no outline")
-  shapes =
-    @elements.filter(each => each.has("stroke", color) and each.has("fill", "none") and each != key)
-  shapes.map(shape => {
-    path = shape.attributes.get("d") else return Outline { frame: shape.frame(), is_open: false }
-    [right, top, left, bottom, _] =
-      path[1..].split_in(ascii_set(" HV")).list() else panic("it doesn't have three sides")
-    expect path == "M{right} {top}H{left}V{bottom}H{right}"
-    (x, y) = (number_in(left), number_in(top))
-    frame = Frame { left: x, top: y, width: number_in(right) - x, height: number_in(bottom) - y }
-    Outline { frame, is_open: true }
-  })
+  @all("rect")
+    .filter(each => each.has("stroke", color) and each.has("fill", "none") and each != key)
+    .map(each => each.frame())
 }

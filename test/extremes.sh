@@ -33,10 +33,17 @@ grep -q 'below 120.1 m/s and temperature is at least -90 °C' summary || { cat s
   || { cat summary; exit 1; }
 grep -q '^December: .* 120.1 m/s .* -90 °C (100% of 2 passes' summary || { cat summary; exit 1; }
 
-# The smallest crop leaves one column on the map, and the largest leaves one off.
+# Those limits pause in every column, so even the smallest crop leaves none off.
+"$PROGRAM" --clicks clicks.csv --runs runs.csv --weather weather.csv --power power.csv \
+  --wind-step 0.1 --temperature-step 0.1 --interval 50000000h --monthly --crop-wind 0.1 \
+  > cropped.svg 2> summary || { cat summary; exit 1; }
+cmp map.svg cropped.svg
+
+# If only the calm pass is needed, the smallest crop leaves one column on the map, and the largest
+# leaves one off.
 for speed in 0.1 120; do
   "$PROGRAM" --clicks clicks.csv --runs runs.csv --weather weather.csv --power power.csv \
-    --wind-step 0.1 --temperature-step 0.1 --interval 50000000h --crop-wind $speed \
+    --wind-step 0.1 --temperature-step 0.1 --interval 50000000h --target 50 --crop-wind $speed \
     > map.svg 2> summary || { cat summary; exit 1; }
   grep -q "^Not drawn: 1 pass in .* at $speed m/s or more" summary || { cat summary; exit 1; }
   python3 -c 'import xml.dom.minidom; xml.dom.minidom.parse("map.svg")'
