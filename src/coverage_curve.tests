@@ -30,6 +30,11 @@ test "each point's tooltip has its own numbers and limits" {
   ]
 }
 
+test "hovering over the large point gives the chosen numbers and limits" {
+  expect viewer.hover_text(svg_of([(2, 0), (1, 1000), (1, 3000)]), 960, 255)
+    == "75% for 1 MWh: pause when wind is below 2 m/s and temperature is at least 12 °C"
+}
+
 test "full coverage may cost nothing" {
   expect svg_of([(2, 0), (0, 10)]).contains("<circle id='chosen' cx='870.00' cy='150.00'")
 }

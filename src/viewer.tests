@@ -231,3 +231,26 @@ pub fn Page.outlines(self) -> List<Frame> {
     .filter(each => each.has("stroke", color) and each.has("fill", "none") and each != key)
     .map(each => each.frame())
 }
+
+// Returns what a browser shows over the topmost circle at a point. That's the circle's own title,
+// or else that of the nearest element around it.
+pub fn hover_text(svg: Str, x: F64, y: F64) -> Text? {
+  var open = List<(Element, Text?)>(), shown: Text? = none
+  for source in svg.split('<') {
+    if Element.new(source) is some(element) {
+      if element.name == "title" { open[open.size - 1].1 = element.text }
+      title: Text? = if open.last() is some((_, outer)) { outer } else { none }
+      open.push((element, title))
+    }
+
+    if source.starts_with("/") or source.cut('>').0.ends_with("/") {
+      (element, title) = open.pop() else panic("the tags don't match")
+      if element.name == "circle"
+          and (element.number("cx") - x).hypot(element.number("cy") - y) <= element.number("r") {
+        shown = title
+      }
+    }
+  }
+
+  shown
+}
