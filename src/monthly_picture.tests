@@ -160,6 +160,15 @@ test "read against the axes, the curve shows each schedule's coverage and cost" 
     expect is_near(marks[at].number("cx"), curve.across.pixel(F64(year.lost) / unit))
     expect is_near(marks[at].number("cy"), curve.up.pixel(100 * share))
   }
+
+  matched = found.whole.total.passes
+  viewer.expect_hover_texts(
+    draw(found),
+    marks,
+    (found.curve + [found.chosen]).map(
+      year => "{findings.coverage(year.covered, matched)} for {findings.energy(year.lost)}"
+    ),
+  )
 }
 
 test "hovering gives each point's coverage and cost, even on the chosen one's mark" {

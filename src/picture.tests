@@ -196,6 +196,15 @@ test "read against the axes, the curve shows each plan's coverage and cost" (sam
     expect viewer.is_inside(x, y, curve.frame)
   }
 
+  viewer.expect_hover_texts(
+    draw(found),
+    marks,
+    (best + [found.chosen]).map(
+      plan => "{findings.coverage(plan.covered, found.total.passes)} for {findings.energy(plan.lost)}"
+        + ": pause when {found.describe(plan.limits)}"
+    ),
+  )
+
   dashed = page.elements.find_where(each => each.attributes.has("stroke-dasharray"))
     else panic("there's no target line")
   expect is_near(page.elements[dashed + 1].number("y1"), curve.up.pixel(F64(sample.target)))

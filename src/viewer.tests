@@ -232,6 +232,10 @@ pub fn Page.outlines(self) -> List<Frame> {
     .map(each => each.frame())
 }
 
+fn Element.is_circle_over(self, x: F64, y: F64) -> Bool {
+  @name == "circle" and (@number("cx") - x).hypot(@number("cy") - y) <= @number("r")
+}
+
 // Returns what a browser shows over the topmost circle at a point. That's the circle's own title,
 // or else that of the nearest element around it.
 pub fn hover_text(svg: Str, x: F64, y: F64) -> Text? {
@@ -245,12 +249,18 @@ pub fn hover_text(svg: Str, x: F64, y: F64) -> Text? {
 
     if source.starts_with("/") or source.cut('>').0.ends_with("/") {
       (element, title) = open.pop() else panic("the tags don't match")
-      if element.name == "circle"
-          and (element.number("cx") - x).hypot(element.number("cy") - y) <= element.number("r") {
-        shown = title
-      }
+      if element.is_circle_over(x, y) { shown = title }
     }
   }
 
   shown
+}
+
+// Expects each mark to show its own words, or those of the last one that's drawn over its middle.
+pub fn expect_hover_texts(svg: Str, marks: [Element], words: [Text]) {
+  for mark in marks {
+    (x, y) = (mark.number("cx"), mark.number("cy"))
+    top = marks.find_last_where(each => each.is_circle_over(x, y)) else panic("it covers itself")
+    expect hover_text(svg, x, y) == words[top]
+  }
 }
