@@ -1,6 +1,6 @@
 # Bat Activity by Weather
 
-`batmap` draws a wind and temperature heat map of bat passes per listening hour, as an SVG. It tests every rule of the form "pause when wind is below W and temperature is at least T" whose limits are on the grid. It outlines the cheapest one that covers a target share of the passes, beside a curve of coverage against lost energy. Hatched cells were never monitored, and gray-blue ones had no bats. In a browser, hover over a cell or a point for its numbers.
+`batmap` draws a wind and temperature heat map of bat passes per listening hour, as an SVG. It tests every rule of the form "pause when wind is below W and temperature is at least T" whose limits are on the grid. It outlines the cheapest one that covers a target share of the passes, beside a curve of coverage against lost energy. Hatched cells were never monitored, and gray-blue ones had no bats. In a browser, hover over a cell or a point for its numbers. Crowded points can hide each other.
 
 ## Running it
 
@@ -135,6 +135,6 @@ The checks behind five of the warnings:
 - Dividing passes by hours, converting to hours and kWh, and the summary.
 - The rest of the warnings: finding monitored wind outside the curve, wind that never changes, clicks with no runs or cells that span lines, the dates, printing each warning once and in the right words, and that none changes the result.
 - That `--out` is replaced whole or not at all, and is never an input.
-- The whole picture. Tests read the SVG of generated surveys as a person would, against its own axes and legend. They check the outline's place, where a cropped map ends, each cell's shade, the curve's points, and that unmonitored cells look different from those with no bats. For one to twelve months, they also check that no labels or charts overlap, by estimated widths of text. No test renders it.
+- The whole picture. Tests read the SVG of generated surveys as a person would, against its own axes and legend. They check the outline's place, where a cropped map ends, each cell's shade, the curve's points and their hover text, and that unmonitored cells look different from those with no bats. For one to twelve months, they also check that no labels or charts overlap, by estimated widths of text. No test renders it.
 
 **Checked at run time:** the ranges of the input's numbers, that some limits meet the target and the floors, and any overflow or bad index. A failure of one of these stops the program.

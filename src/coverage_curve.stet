@@ -3,7 +3,7 @@ import markup
 import ./drawing { Frame, Scale, Tick, accent, bold, ink, label, line, muted, px }
 import ./findings { Findings }
 import ./monthly_findings { MonthlyFindings }
-import ./pausing { Target }
+import ./pausing { Plan, Target }
 import ./power { Energy }
 
 data Point { covered: Size, lost: Energy, note: Text = "" }
@@ -40,24 +40,27 @@ fn Layout.energy_scale(self) -> Scale {
   Scale { name: "Lost energy ({unit})", ticks }
 }
 
-pub fn draw(found: Findings) -> Html {
-  plot = Frame { left: 870, top: 150, width: 360, height: 420 }
-  points = pausing.frontier(found.tally.grid).map(plan => Point {
+fn point_of(plan: Plan, found: Findings) -> Point {
+  Point {
     covered: plan.covered,
     lost: plan.lost,
     note: ": pause when {found.describe(plan.limits)}",
-  })
+  }
+}
 
+pub fn draw(found: Findings) -> Html {
+  plot = Frame { left: 870, top: 150, width: 360, height: 420 }
+  points = pausing.frontier(found.tally.grid).map(plan => point_of(plan, found))
   layout = Layout(plot, points[points.size - 1], found.total.passes)
   backdrop = layout.backdrop(plot.heading("Best coverage for the energy lost"))
   if found.total.passes == 0 { return backdrop }
-  chosen = Point { covered: found.chosen.covered, lost: found.chosen.lost }
+  chosen = point_of(found.chosen, found)
   Html.join([
     backdrop,
     layout.staircase(points),
     target_line(plot, found.target, :inside),
     layout.mark(chosen),
-    layout.foot_label(chosen),
+    layout.foot_label(Point { ..chosen, note: "" }),
   ])
 }
 
@@ -72,8 +75,7 @@ pub fn draw_monthly(plot: Frame, found: MonthlyFindings) -> Html {
     layout.backdrop(plot.heading_with_note(heading, "Chosen: {layout.describe(chosen)}")),
     layout.staircase(points),
     target_line(plot, found.whole.target, :beside),
-    // The mark hides its point, so it needs the same hover text.
-    "<g><title>{layout.describe(chosen)}</title>{layout.mark(chosen)}</g>",
+    layout.mark(chosen),
   ])
 }
 
@@ -122,13 +124,15 @@ fn target_line(plot: Frame, target: Target, placement: Placement) -> Html {
   "<g stroke-dasharray='5 4'>{level_line(plot, share, muted)}</g>{caption}"
 }
 
+// The mark hides its point, so it needs the same hover text.
 fn Layout.mark(self, chosen: Point) -> Html {
   (x, y) = @position(chosen)
-  """
+  shapes: Html = """
     {line(x, y, x, @plot.bottom(), accent)}
     <circle id='chosen' cx='{px(x)}' cy='{px(y)}' r='6.5' fill='{accent}' stroke='white'/>
 
     """
+  "<g><title>{@describe(chosen)}</title>{shapes}</g>"
 }
 
 // The label stands at the foot of the point's line, where it's clear of the curve.

@@ -27,6 +27,8 @@ test "each point's tooltip has its own numbers and limits" {
     "0% for 0 kWh: pause when wind is below 0 m/s and temperature is at least 13 °C",
     "66.6% for 10 kWh: pause when wind is below 1 m/s and temperature is at least 12 °C",
     "100% for 1.01 MWh: pause when wind is below 2 m/s and temperature is at least 12 °C",
+    // The chosen point's mark repeats it.
+    "100% for 1.01 MWh: pause when wind is below 2 m/s and temperature is at least 12 °C",
   ]
 }
 
