@@ -133,7 +133,7 @@ The checks behind five of the warnings:
 - That a run or a reading includes its start and not its end, since the claims and the code share that definition.
 - Where each month begins, which months count as monitored, and which schedules are on the monthly curve.
 - Dividing passes by hours, converting to hours and kWh, and the summary.
-- The rest of the warnings: finding monitored wind outside the curve, wind that never changes, clicks with no runs or cells that span lines, the dates, printing each warning once and in the right words, and that none changes the result.
+- The rest of the warnings: finding monitored wind outside the curve, wind that never changes, clicks with no runs or cells that span lines, printing each warning once, in order and with the right words and date, and that none changes the result.
 - That `--out` is replaced whole or not at all, and is never an input.
 - The whole picture. Tests read the SVG of generated surveys as a person would, against its own axes and legend. They check the outline's place, where a cropped map ends, each cell's shade, the curve's points and their hover text, and that unmonitored cells look different from those with no bats. For one to twelve months, they also check that no labels or charts overlap, by estimated widths of text. No test renders it.
 
