@@ -97,7 +97,7 @@ fn Pace.describe(self, ticks: [Int], limit: Int, kind: Str) -> Text? {
   "for {@minutes * ticks.size / 60} h {kind}, from {time.date(@moment(ticks[0]))}"
 }
 
-// Returns how each warning starts, going by NOTES.md alone.
+// Returns how each warning starts, going by README.md and NOTES.md alone.
 fn DrawnSurvey.model_warnings(self, pace: Pace) -> List<Text> {
   clicked = Set.of(@clicks.map(click => click.0))
   ran = Name.all.filter(name => @runs.any(((whose, one, other)) => whose == name and one != other))

@@ -236,7 +236,7 @@ test "the background is painted first, and nothing is placed off the page" (samp
   expect page.labels_in(whole).size == page.all("text").size - 2
 }
 
-// Where the map should end, going by NOTES.md alone.
+// Where the map should end, going by README.md and NOTES.md alone.
 fn Sample.map_end(self, crop: Crop) -> Measure {
   plain = @findings()
   var end = plain.tally.grid.winds.edge(plain.chosen.limits.wind_edge)
