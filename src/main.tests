@@ -3,159 +3,6 @@ import time
 import server/scenarios { CommandResult, check_all_or_nothing, read_file, run_command, write_file }
 import ./viewer { Page, is_near }
 
-// Two passes in a calm, warm half hour, one in a windy one, and none in a cold one. Then there's
-// one with no weather, and one after the detector has stopped.
-const clicks_csv = """
-  detector,time
-  mast,2026-08-01T22:05:00Z
-  mast,2026-08-01T22:05:00.4Z
-  mast,2026-08-01T22:05:03Z
-  mast,2026-08-01T22:40:00Z
-  mast,2026-08-01T23:35:00Z
-  mast,2026-08-01T23:50:00Z
-  """
-const runs_csv = "detector,start,end\nmast,2026-08-01T22:00:00Z,2026-08-01T23:45:00Z"
-const weather_csv = """
-  time,wind,temperature
-  2026-08-01T22:00:00Z,4,16
-  2026-08-01T22:30:00Z,6,14
-  2026-08-01T23:00:00Z,4,9
-  """
-const power_csv = "wind,power\n3,0\n13,1000"
-
-fn with_survey(scene: fn()) {
-  scenarios.run(
-    main,
-    autostart: false,
-    files: [("c", clicks_csv), ("r", runs_csv), ("w", weather_csv), ("p", power_csv)],
-    scene,
-  )
-}
-
-const all_files = "--clicks c --runs r --weather w --power p"
-const usual = "{all_files} --interval 30m"
-
-const many_unmatched =
-  "more than 10% of passes are unmatched, so check the time zones, runs and weather"
-
-// Two of the usual survey's five passes are unmatched.
-const usual_warning = "batmap: warning: {many_unmatched}"
-
-test "a survey that was worked out by hand" with scenarios {
-  with_survey(() => {
-    ran = run_command("{usual} --target 60")
-    expect ran.exit_code == 0
-    expect ran.stderr.lines() == [
-      usual_warning,
-      "5 passes: 3 matched in 1.5 h of listening, 2 unmatched (1 outside running times, 1 without weather).",
-      "Pause when wind is below 4.5 m/s and temperature is at least 16 °C.",
-      "That covers 66.6% of matched passes (target 60%) and loses 50 kWh, 20% of the energy in the monitored time.",
-    ]
-  })
-}
-
-test "the options change the passes and the grid" with scenarios {
-  with_survey(() => {
-    expect run_command(usual).stderr.contains("below 6.5 m/s and temperature is at least 14 °C")
-    expect run_command("{usual} --gap 5s").stderr
-      .starts_with("{usual_warning}\n4 passes: 2 matched")
-    expect run_command("{usual} --wind-step 2 --temperature-step 5").stderr
-      .contains("below 8 m/s and temperature is at least 10 °C")
-  })
-}
-
-test "the defaults are those in README.md" with scenarios {
-  with_survey(() => {
-    // One silence is as long as the gap, and the next is just longer.
-    write_file("c", "{clicks_csv}\nmast,2026-08-01T22:05:04Z\nmast,2026-08-01T22:05:05.001Z")
-    defaults = "--target 90 --gap 1s --interval 10m --wind-step 0.5 --temperature-step 2"
-    ran = run_command(all_files)
-    expect ran.exit_code == 0 and ran == run_command("{all_files} {defaults}")
-  })
-}
-
-test "rows that are repeated or out of order change nothing" with scenarios {
-  with_survey(() => {
-    before = run_command(usual)
-    for name in ["c", "r", "w", "p"] {
-      text = read_file(name) else panic("it's one of the inputs")
-      lines = text.lines()
-      rows = lines[1..].reversed().join("\n")
-      write_file(name, "{lines[0]}\n{rows}\n{rows}\n")
-    }
-
-    expect before.exit_code == 0 and run_command(usual) == before
-  })
-}
-
-test "a detector that heard nothing still adds its hours" with scenarios {
-  with_survey(() => {
-    write_file("r", "{runs_csv}\nhedge,2026-08-01T22:00:00Z,2026-08-01T22:30:00Z")
-    ran = run_command(usual)
-    expect ran.stderr.starts_with(
-      "batmap: warning: {no_clicks("hedge")}\n{usual_warning}\n5 passes: 3 matched in 2 h of listening"
-    )
-    expect ran.stdout.contains("4 to 4.5 m/s, 16 to 18 °C: 2 passes in 1 h")
-  })
-}
-
-test "a pause costs nothing if the wind never reached cut-in" with scenarios {
-  with_survey(() => {
-    write_file("p", "wind,power\n7,10\n13,1000")
-    expect run_command(usual).stderr.lines().last()
-      == "That covers 100% of matched passes (target 90%) and loses 0 kWh, 0% of the energy in the monitored time."
-  })
-}
-
-test "a survey with no bats has no limits" with scenarios {
-  with_survey(() => {
-    write_file("c", "detector,time\n")
-    ran = run_command(usual)
-    expect ran.exit_code == 0
-    expect ran.stderr.ends_with("\nNo passes were matched, so no limits were chosen.\n")
-  })
-}
-
-test "a misspelled detector and a short power curve get warnings" with scenarios {
-  with_survey(() => {
-    write_file("c", "{clicks_csv}\nMast,2026-08-01T22:05:00Z")
-    write_file("p", "wind,power\n3,0\n5,200")
-    expect run_command(usual).stderr.lines()[..4] == [
-      "batmap: warning: detector \"Mast\" has clicks but no running times",
-      "batmap: warning: the power curve ends at 5 m/s, so stronger winds count as no power",
-      usual_warning,
-      "6 passes: 3 matched in 1.5 h of listening, 3 unmatched (2 outside running times, 1 without weather).",
-    ]
-  })
-}
-
-test "a run that ends as it starts is no running time, and so gets a warning if there are clicks"
-    with scenarios {
-  with_survey(() => {
-    write_file("r", "{runs_csv}\nhedge,2026-08-01T22:00:00Z,2026-08-01T22:00:00Z")
-    expect run_command(usual).stderr.starts_with("{usual_warning}\n5 passes")
-    write_file("c", "{clicks_csv}\nhedge,2026-08-01T22:05:00Z")
-    expect run_command(usual).stderr.lines()[0]
-      == "batmap: warning: detector \"hedge\" has clicks but no running times"
-  })
-}
-
-test "a detector's name can't add a line to the summary, or hide it" with scenarios {
-  with_survey(() => {
-    write_file("c", "{clicks_csv}\n\"x\nPause never.\u{1b}[8m\",2026-08-01T22:05:00Z")
-    expect run_command(usual).stderr.lines()[0]
-      == `batmap: warning: detector "x\x0aPause never.\x1b[8m" has clicks but no running times`
-  })
-}
-
-test "a power curve that reaches all the monitored wind gets no warning" with scenarios {
-  with_survey(() => {
-    write_file("p", "wind,power\n3,0\n6,200")
-    write_file("w", "{weather_csv}\n2026-08-02T12:00:00Z,20,15")
-    expect run_command(usual).stderr.starts_with("{usual_warning}\n5 passes")
-  })
-}
-
 // The text of a survey's four files. As it stands, this one gets no warning.
 data Files {
   clicks: Text = "detector,time\nT1,{at("20:01")}\nT1,{at("20:11")}",
@@ -175,12 +22,152 @@ fn winds_at(readings: [(Str, Str)]) -> Text {
   "time,wind,temperature\n" + readings.map(((clock, wind)) => "{at(clock)},{wind},15").join("\n")
 }
 
+// Runs the scene on a new machine that has just these files.
+fn Files.on_disk(self, scene: fn()) {
+  scenarios.run(
+    main,
+    autostart: false,
+    files: [("c", @clicks), ("r", @runs), ("w", @weather), ("p", @power)],
+    scene,
+  )
+}
+
+const all_files = "--clicks c --runs r --weather w --power p"
+
 fn Files.run(self, options: Str = "") -> CommandResult {
-  write_file("c", @clicks)
-  write_file("r", @runs)
-  write_file("w", @weather)
-  write_file("p", @power)
-  run_command("{all_files} {options}")
+  var ran: CommandResult? = none
+  @on_disk(() => { ran = run_command("{all_files} {options}") })
+  ran else panic("the scene has run")
+}
+
+// Two passes in a calm, warm half hour, one in a windy one, and none in a cold one. Then there's
+// one with no weather, and one after the detector has stopped.
+const mast = Files {
+  clicks: """
+    detector,time
+    mast,2026-08-01T22:05:00Z
+    mast,2026-08-01T22:05:00.4Z
+    mast,2026-08-01T22:05:03Z
+    mast,2026-08-01T22:40:00Z
+    mast,2026-08-01T23:35:00Z
+    mast,2026-08-01T23:50:00Z
+    """,
+  runs: "detector,start,end\nmast,2026-08-01T22:00:00Z,2026-08-01T23:45:00Z",
+  weather: """
+    time,wind,temperature
+    2026-08-01T22:00:00Z,4,16
+    2026-08-01T22:30:00Z,6,14
+    2026-08-01T23:00:00Z,4,9
+    """,
+  power: "wind,power\n3,0\n13,1000",
+}
+
+const half_hourly = "--interval 30m"
+
+const many_unmatched =
+  "more than 10% of passes are unmatched, so check the time zones, runs and weather"
+
+// Two of the mast's five passes are unmatched.
+const mast_warning = "batmap: warning: {many_unmatched}"
+
+test "a survey that was worked out by hand" with scenarios {
+  ran = mast.run("{half_hourly} --target 60")
+  expect ran.exit_code == 0
+  expect ran.stderr.lines() == [
+    mast_warning,
+    "5 passes: 3 matched in 1.5 h of listening, 2 unmatched (1 outside running times, 1 without weather).",
+    "Pause when wind is below 4.5 m/s and temperature is at least 16 °C.",
+    "That covers 66.6% of matched passes (target 60%) and loses 50 kWh, 20% of the energy in the monitored time.",
+  ]
+}
+
+test "the options change the passes and the grid" with scenarios {
+  expect mast.run(half_hourly).stderr.contains("below 6.5 m/s and temperature is at least 14 °C")
+  expect mast.run("{half_hourly} --gap 5s").stderr
+    .starts_with("{mast_warning}\n4 passes: 2 matched")
+  expect mast.run("{half_hourly} --wind-step 2 --temperature-step 5").stderr
+    .contains("below 8 m/s and temperature is at least 10 °C")
+}
+
+test "the defaults are those in README.md" with scenarios {
+  // One silence is as long as the gap, and the next is just longer.
+  clicks = "{mast.clicks}\nmast,2026-08-01T22:05:04Z\nmast,2026-08-01T22:05:05.001Z"
+  files = Files { ..mast, clicks }
+  defaults = "--target 90 --gap 1s --interval 10m --wind-step 0.5 --temperature-step 2"
+  ran = files.run()
+  expect ran.exit_code == 0 and ran == files.run(defaults)
+}
+
+fn reversed_and_repeated(text: Str) -> Text {
+  lines = text.lines()
+  rows = lines[1..].reversed().join("\n")
+  "{lines[0]}\n{rows}\n{rows}\n"
+}
+
+test "rows that are repeated or out of order change nothing" with scenarios {
+  jumbled = Files {
+    clicks: reversed_and_repeated(mast.clicks),
+    runs: reversed_and_repeated(mast.runs),
+    weather: reversed_and_repeated(mast.weather),
+    power: reversed_and_repeated(mast.power),
+  }
+
+  plain = mast.run(half_hourly)
+  expect plain.exit_code == 0 and jumbled.run(half_hourly) == plain
+}
+
+test "a detector that heard nothing still adds its hours" with scenarios {
+  runs = "{mast.runs}\nhedge,2026-08-01T22:00:00Z,2026-08-01T22:30:00Z"
+  ran = Files { ..mast, runs }.run(half_hourly)
+  expect ran.stderr.starts_with(
+    "batmap: warning: {no_clicks("hedge")}\n{mast_warning}\n5 passes: 3 matched in 2 h of listening"
+  )
+  expect ran.stdout.contains("4 to 4.5 m/s, 16 to 18 °C: 2 passes in 1 h")
+}
+
+test "a pause costs nothing if the wind never reached cut-in" with scenarios {
+  files = Files { ..mast, power: "wind,power\n7,10\n13,1000" }
+  expect files.run(half_hourly).stderr.lines().last()
+    == "That covers 100% of matched passes (target 90%) and loses 0 kWh, 0% of the energy in the monitored time."
+}
+
+test "a survey with no bats has no limits" with scenarios {
+  ran = Files { clicks: "detector,time\n" }.run()
+  expect ran.exit_code == 0
+  expect ran.stderr.ends_with("\nNo passes were matched, so no limits were chosen.\n")
+}
+
+test "a misspelled detector and a short power curve get warnings" with scenarios {
+  clicks = "{mast.clicks}\nMast,2026-08-01T22:05:00Z"
+  files = Files { ..mast, clicks, power: "wind,power\n3,0\n5,200" }
+  expect files.run(half_hourly).stderr.lines()[..4] == [
+    "batmap: warning: detector \"Mast\" has clicks but no running times",
+    "batmap: warning: the power curve ends at 5 m/s, so stronger winds count as no power",
+    mast_warning,
+    "6 passes: 3 matched in 1.5 h of listening, 3 unmatched (2 outside running times, 1 without weather).",
+  ]
+}
+
+test "a run that ends as it starts is no running time, and so gets a warning if there are clicks"
+    with scenarios {
+  var files = Files { runs: runs_until([("T1", "20:30"), ("hedge", "20:00")]) }
+  expect files.run().stderr.starts_with("2 passes")
+  files.clicks.add("\nhedge,{at("20:05")}")
+  expect files.run().stderr.lines()[0]
+    == "batmap: warning: detector \"hedge\" has clicks but no running times"
+}
+
+test "a detector's name can't add a line to the summary, or hide it" with scenarios {
+  var files = Files {}
+  files.clicks.add("\n\"x\nPause never.\u{1b}[8m\",{at("20:05")}")
+  expect files.run().stderr.lines()[0]
+    == `batmap: warning: detector "x\x0aPause never.\x1b[8m" has clicks but no running times`
+}
+
+test "a power curve that reaches all the monitored wind gets no warning" with scenarios {
+  var files = Files { power: "wind,power\n3,0\n8,200" }
+  files.weather.add("\n2026-08-02T12:00:00Z,20,15")
+  expect files.run().stderr.starts_with("2 passes")
 }
 
 // Expects a run that succeeds, with just these warnings and then the three lines of a summary.
@@ -199,31 +186,21 @@ const starts_at_6 =
   "the power curve starts at 6 m/s with 390 kW, so lighter winds count as no power"
 
 test "a power curve that lacks its low end gets a warning" with scenarios {
-  with_survey(() => {
-    expect_warnings(Files { power: curve_from_6 }.run(), [starts_at_6], loses: "0 kWh, 0%")
-    at_five_percent = Files { power: "wind,power\n4.5,115\n12,2300\n25,1000" }
-    expect_warnings(at_five_percent.run(), [], loses: "43.4 kWh, 18.7%")
-  })
+  expect_warnings(Files { power: curve_from_6 }.run(), [starts_at_6], loses: "0 kWh, 0%")
+  at_five_percent = Files { power: "wind,power\n4.5,115\n12,2300\n25,1000" }
+  expect_warnings(at_five_percent.run(), [], loses: "43.4 kWh, 18.7%")
 }
 
 test "a missing low end gets no warning if no lighter wind was monitored" with scenarios {
-  with_survey(() => {
-    windy = winds_at([("20:00", "6"), ("20:10", "7"), ("20:20", "8"), ("20:30", "2")])
-    expect_warnings(
-      Files { weather: windy, power: curve_from_6 }.run(),
-      [],
-      loses: "183 kWh, 51.7%",
-    )
-  })
+  windy = winds_at([("20:00", "6"), ("20:10", "7"), ("20:20", "8"), ("20:30", "2")])
+  expect_warnings(Files { weather: windy, power: curve_from_6 }.run(), [], loses: "183 kWh, 51.7%")
 }
 
 test "a curve's start is written in full, with no trailing zeros or commas" with scenarios {
   (point, words) =
     each(("10.0,1000.00", "10 m/s with 1000 kW"), ("6.10,1234.567", "6.1 m/s with 1234.567 kW"))
-  with_survey(() => {
-    expect Files { power: "wind,power\n25,2300\n{point}" }.run().stderr.lines()[0]
-      == "batmap: warning: the power curve starts at {words}, so lighter winds count as no power"
-  })
+  expect Files { power: "wind,power\n25,2300\n{point}" }.run().stderr.lines()[0]
+    == "batmap: warning: the power curve starts at {words}, so lighter winds count as no power"
 }
 
 const too_sparse = "most weather readings are further apart than --interval, so part of the time between them is left out"
@@ -236,10 +213,8 @@ fn hourly() -> Files {
 }
 
 test "hourly weather gets a warning, unless the interval is an hour" with scenarios {
-  with_survey(() => {
-    expect_warnings(hourly().run(), [too_sparse, many_unmatched], loses: "21.7 kWh, 9.18%")
-    expect_warnings(hourly().run("--interval 1h"), [], loses: "130 kWh, 9.18%")
-  })
+  expect_warnings(hourly().run(), [too_sparse, many_unmatched], loses: "21.7 kWh, 9.18%")
+  expect_warnings(hourly().run("--interval 1h"), [], loses: "130 kWh, 9.18%")
 }
 
 test "one long spacing in two gets no warning, and nor does a detector that never ran"
@@ -249,7 +224,7 @@ test "one long spacing in two gets no warning, and nor does a detector that neve
     weather: winds_at([("20:00", "4"), ("20:10", "NA"), ("21:10", "8")]),
   }
 
-  with_survey(() => expect_warnings(files.run(), [many_unmatched], loses: "21.7 kWh, 11.2%"))
+  expect_warnings(files.run(), [many_unmatched], loses: "21.7 kWh, 11.2%")
 }
 
 fn no_clicks(name: Str) -> Text {
@@ -263,9 +238,7 @@ test "a detector with no clicks gets a warning, but not one whose clicks miss it
     runs: runs_until([("T1", "20:30"), ("T2", "20:30"), ("T3", "20:10")]),
   }
 
-  with_survey(
-    () => expect_warnings(files.run(), [no_clicks("T1"), many_unmatched], loses: "21.7 kWh, 9.18%")
-  )
+  expect_warnings(files.run(), [no_clicks("T1"), many_unmatched], loses: "21.7 kWh, 9.18%")
 }
 
 test "a silent detector's name is escaped, and never cut short" with scenarios {
@@ -274,10 +247,8 @@ test "a silent detector's name is escaped, and never cut short" with scenarios {
     runs: runs_until([("T1", "20:30"), ("\"{long}\nPause never.\u{1b}[8m\"", "20:30")]),
   }
 
-  with_survey(() => {
-    expect files.run().stderr.lines()[0]
-      == "batmap: warning: " + no_clicks(long + `\x0aPause never.\x1b[8m`)
-  })
+  expect files.run().stderr.lines()[0]
+    == "batmap: warning: " + no_clicks(long + `\x0aPause never.\x1b[8m`)
 }
 
 test "several slips at once get a warning each" with scenarios {
@@ -287,13 +258,11 @@ test "several slips at once get a warning each" with scenarios {
     power: curve_from_6,
   }
 
-  with_survey(() => {
-    expect_warnings(
-      files.run(),
-      [no_clicks("T2"), starts_at_6, too_sparse, many_unmatched],
-      loses: "0 kWh, 0%",
-    )
-  })
+  expect_warnings(
+    files.run(),
+    [no_clicks("T2"), starts_at_6, too_sparse, many_unmatched],
+    loses: "0 kWh, 0%",
+  )
 }
 
 test "warnings come before the failure for no listening time" with scenarios {
@@ -303,13 +272,11 @@ test "warnings come before the failure for no listening time" with scenarios {
     power: curve_from_6,
   }
 
-  with_survey(() => {
-    expect files.run() == CommandResult {
-      exit_code: 1,
-      stderr: "batmap: warning: {no_clicks("T1")}\nbatmap: warning: {too_sparse}\n"
-        + "batmap: no detector was running while the weather was known\n",
-    }
-  })
+  expect files.run() == CommandResult {
+    exit_code: 1,
+    stderr: "batmap: warning: {no_clicks("T1")}\nbatmap: warning: {too_sparse}\n"
+      + "batmap: no detector was running while the weather was known\n",
+  }
 }
 
 test "warnings change neither the picture, the summary nor the exit code" with scenarios {
@@ -324,12 +291,10 @@ test "warnings change neither the picture, the summary nor the exit code" with s
     power: "{curve_from_6}\n5.999,0",
   }
 
-  with_survey(() => {
-    quiet = explicit.run()
-    added = [no_clicks("T2"), starts_at_6, too_sparse].map(line => "batmap: warning: {line}\n")
-    expect quiet.exit_code == 0
-    expect warned.run() == CommandResult { ..quiet, stderr: added.join("") + quiet.stderr }
-  })
+  quiet = explicit.run()
+  added = [no_clicks("T2"), starts_at_6, too_sparse].map(line => "batmap: warning: {line}\n")
+  expect quiet.exit_code == 0
+  expect warned.run() == CommandResult { ..quiet, stderr: added.join("") + quiet.stderr }
 }
 
 fn refusal(message: Str) -> CommandResult {
@@ -337,11 +302,11 @@ fn refusal(message: Str) -> CommandResult {
 }
 
 test "input that can't be used is refused" with scenarios {
-  with_survey(() => {
-    write_file("w", "time,wind,temperature\n")
-    expect run_command(usual) == refusal("no detector was running while the weather was known")
-    write_file("r", "detector,start\n")
-    expect run_command(usual) == refusal("r: no column is named end")
+  no_weather = Files { weather: "time,wind,temperature\n" }
+  expect no_weather.run() == refusal("no detector was running while the weather was known")
+  expect Files { ..no_weather, runs: "detector,start\n" }.run()
+    == refusal("r: no column is named end")
+  Files {}.on_disk(() => {
     expect run_command("--clicks x --runs r --weather w --power p")
       == refusal("x: no such file or folder")
   })
@@ -358,36 +323,36 @@ test "an option that's out of range is refused" with scenarios {
     "--wind-step 0.099",
     "--temperature-step 100.001",
   )
-  with_survey(() => { expect run_command("{all_files} {option}").exit_code == 2 })
+  expect Files {}.run(option).exit_code == 2
 }
 
 test "a second file for one input is refused, and doesn't replace the first" with scenarios {
   (option, file) = each(("--clicks", "c"), ("--runs", "r"), ("--weather", "w"), ("--power", "p"))
-  with_survey(() => {
+  Files {}.on_disk(() => {
     write_file("more", read_file(file) else panic("it's one of the inputs"))
-    expect run_command("{usual} {option} more")
+    expect run_command("{all_files} {option} more")
       == CommandResult { exit_code: 2, stderr: "batmap: {option} was given twice (see --help)\n" }
   })
 }
 
 test "the picture is printed or saved, and never replaces an input" with scenarios {
-  with_survey(() => {
-    printed = run_command(usual).stdout
+  Files {}.on_disk(() => {
+    printed = run_command(all_files).stdout
     expect printed.starts_with("<svg ") and printed.ends_with("</svg>\n")
-    expect run_command("{usual} -o map.svg").stdout == ""
+    expect run_command("{all_files} -o map.svg").stdout == ""
     expect read_file("map.svg") == printed
     for input in ["c", "r", "w", "p"] {
-      expect run_command("{usual} -o ./{input}") == refusal("--out would overwrite {input}")
+      expect run_command("{all_files} -o ./{input}") == refusal("--out would overwrite {input}")
     }
 
-    expect read_file("w") == weather_csv
+    expect read_file("w") == Files {}.weather
   })
 }
 
 test "whatever fails, the saved picture is the old one or the new one" with scenarios {
-  with_survey(() => {
+  Files {}.on_disk(() => {
     write_file("map.svg", "old")
-    check_all_or_nothing("{usual} -o map.svg")
+    check_all_or_nothing("{all_files} -o map.svg")
   })
 }
 
@@ -419,11 +384,9 @@ fn files_of(evenings: [Evening]) -> Files {
 }
 
 fn expect_summary(files: Files, options: Str, lines: [Str]) {
-  with_survey(() => {
-    ran = files.run(options)
-    expect ran.exit_code == 0
-    expect ran.stderr.lines() == lines
-  })
+  ran = files.run(options)
+  expect ran.exit_code == 0
+  expect ran.stderr.lines() == lines
 }
 
 test "a month that the target doesn't need gets no pause" with scenarios {
@@ -562,19 +525,15 @@ test "months begin at noon in UTC by default, and an offset may be from -12 to +
     weather: winds_at([("11:55", "4")]),
   }
 
-  with_survey(() => {
-    expect files.run("--monthly").stderr.contains("May, June, September")
-    expect files.run("--monthly --utc-offset -12").stderr.contains("May, June, August, September")
-    expect files.run("--monthly --utc-offset +14").stderr.contains("May, June, July, September")
-  })
+  expect files.run("--monthly").stderr.contains("May, June, September")
+  expect files.run("--monthly --utc-offset -12").stderr.contains("May, June, August, September")
+  expect files.run("--monthly --utc-offset +14").stderr.contains("May, June, July, September")
 }
 
 test "a monthly option is refused without --monthly, even at its default" with scenarios {
   (option, value) = each(("--month-floor", 50), ("--month-floor", 0), ("--utc-offset", 0))
-  with_survey(() => {
-    expect run_command("{usual} {option} {value}")
-      == CommandResult { exit_code: 2, stderr: "batmap: {option} needs --monthly (see --help)\n" }
-  })
+  expect Files {}.run("{option} {value}")
+    == CommandResult { exit_code: 2, stderr: "batmap: {option} needs --monthly (see --help)\n" }
 }
 
 test "a monthly option with a bad value is refused by name" with scenarios {
@@ -587,21 +546,17 @@ test "a monthly option with a bad value is refused by name" with scenarios {
     ("--month-floor", "50.05"),
   )
 
-  with_survey(() => {
-    ran = run_command("{usual} --monthly {option} {value}")
-    expect ran.exit_code == 2 and ran.stderr.starts_with("batmap: {option}")
-  })
+  ran = Files {}.run("--monthly {option} {value}")
+  expect ran.exit_code == 2 and ran.stderr.starts_with("batmap: {option}")
 }
 
 test "--monthly keeps the warnings and the first line, and draws the months" with scenarios {
   files = Files { power: curve_from_6 }
   silent = Files { clicks: "detector,time" }
-  with_survey(() => {
-    ran = files.run("--monthly")
-    expect ran.stderr.lines()[..2] == files.run().stderr.lines()[..2]
-    expect ran.stdout.contains(">August: pause when")
-    expect silent.run("--monthly --month-floor 100").stderr == silent.run().stderr
-  })
+  ran = files.run("--monthly")
+  expect ran.stderr.lines()[..2] == files.run().stderr.lines()[..2]
+  expect ran.stdout.contains(">August: pause when")
+  expect silent.run("--monthly --month-floor 100").stderr == silent.run().stderr
 }
 
 const stormy_evening = Evening {
@@ -679,61 +634,49 @@ fn expect_maps_to_end_at(wind: F64, svg: Str, headings: [Str]) {
 
 test "a cropped map runs on to the wind limit" with scenarios {
   files = files_of([stormy_evening])
-  with_survey(() => {
-    ran = files.run("--crop-wind 4")
-    expect_maps_to_end_at(5.5, ran.stdout, ["Passes per listening hour"])
-    expect ran.stderr
-      == files.run().stderr + "Not drawn: 1 pass in 0.667 h of listening, at 5.5 m/s or more.\n"
-  })
+  ran = files.run("--crop-wind 4")
+  expect_maps_to_end_at(5.5, ran.stdout, ["Passes per listening hour"])
+  expect ran.stderr
+    == files.run().stderr + "Not drawn: 1 pass in 0.667 h of listening, at 5.5 m/s or more.\n"
 }
 
 test "with --monthly, every cropped map runs on to the highest month's limit" with scenarios {
   files = files_of(stormy_autumn)
-  with_survey(() => {
-    ran = files.run("--monthly --crop-wind 5")
-    expect_maps_to_end_at(5.5, ran.stdout, [
-      "August: pause when wind is below 5.5 m/s and temperature is at least 14 °C",
-      "October: pause when wind is below 4.5 m/s and temperature is at least 10 °C",
-      "November: no pause",
-    ])
+  ran = files.run("--monthly --crop-wind 5")
+  expect_maps_to_end_at(5.5, ran.stdout, [
+    "August: pause when wind is below 5.5 m/s and temperature is at least 14 °C",
+    "October: pause when wind is below 4.5 m/s and temperature is at least 10 °C",
+    "November: no pause",
+  ])
 
-    expect ran.stderr
-      == files.run("--monthly").stderr
-        + "Not drawn: 2 passes in 1.33 h of listening, at 5.5 m/s or more.\n"
-  })
+  expect ran.stderr
+    == files.run("--monthly").stderr
+      + "Not drawn: 2 passes in 1.33 h of listening, at 5.5 m/s or more.\n"
 }
 
 test "a crop changes nothing if the pause reaches the grid's end" with scenarios {
   files = files_of([Evening { date: "2026-08-10", readings: [(4, 15, 1), (5, 15, 1)] }])
-  with_survey(() => {
-    ran = files.run("--crop-wind 2")
-    expect_maps_to_end_at(5.5, ran.stdout, ["Passes per listening hour"])
-    expect ran == files.run()
-  })
+  ran = files.run("--crop-wind 2")
+  expect_maps_to_end_at(5.5, ran.stdout, ["Passes per listening hour"])
+  expect ran == files.run()
 }
 
 test "a crop at or past the grid's end changes nothing" with scenarios {
   (files, mode, speed) = (files_of([stormy_evening]), each("", "--monthly"), each("24.1", "120"))
-  with_survey(() => {
-    plain = files.run(mode)
-    expect plain.exit_code == 0 and files.run("--crop-wind {speed} {mode}") == plain
-  })
+  plain = files.run(mode)
+  expect plain.exit_code == 0 and files.run("--crop-wind {speed} {mode}") == plain
 }
 
 test "wind that's cropped off still gets its warning" with scenarios {
   files = Files { ..files_of([stormy_evening]), power: "wind,power\n3,0\n13,3000" }
-  with_survey(() => {
-    expect files.run("--crop-wind 12").stderr.lines()[0]
-      == "batmap: warning: the power curve ends at 13 m/s, so stronger winds count as no power"
-  })
+  expect files.run("--crop-wind 12").stderr.lines()[0]
+    == "batmap: warning: the power curve ends at 13 m/s, so stronger winds count as no power"
 }
 
 test "a bad --crop-wind is refused by name" with scenarios {
   value = each("0", "120.5", "0.099", "120.001", "12.0001", "-1", "NaN", "storm")
-  with_survey(() => {
-    ran = run_command("{usual} --crop-wind {value}")
-    expect ran.exit_code == 2 and ran.stdout == "" and ran.stderr.starts_with("batmap: --crop-wind")
-  })
+  ran = Files {}.run("--crop-wind {value}")
+  expect ran.exit_code == 2 and ran.stdout == "" and ran.stderr.starts_with("batmap: --crop-wind")
 }
 
 test "a detector that runs for long without a click gets a warning for each stretch"
@@ -781,10 +724,8 @@ test "a silence goes by clicks and not passes, and its date is in UTC" with scen
   }
 
   options = each("", "--gap 10000h", "--monthly --utc-offset 2")
-  with_survey(() => {
-    expect files.run(options).stderr.lines()[0]
-      == `batmap: warning: detector "T1" ran for 1,200 h without a click, from 2026-08-03`
-  })
+  expect files.run(options).stderr.lines()[0]
+    == `batmap: warning: detector "T1" ran for 1,200 h without a click, from 2026-08-03`
 }
 
 test "wind that never changes gets a warning, whatever it did while nobody listened"
@@ -853,11 +794,9 @@ test "many unmatched passes get a warning, counting both reasons together" with 
 
 test "unmatched passes get a warning just when they're more than a tenth" with scenarios {
   (matched, detector_off, no_weather) = (each(0, 8, 9, 17, 18, 26, 27), each(0..=2), each(0..=2))
-  with_survey(() => {
-    ran = files_with(matched, detector_off, no_weather).run()
-    expect ran.exit_code == 0
-    expect ran.stderr.contains(many_unmatched) == (matched < 9 * (detector_off + no_weather))
-  })
+  ran = files_with(matched, detector_off, no_weather).run()
+  expect ran.exit_code == 0
+  expect ran.stderr.contains(many_unmatched) == (matched < 9 * (detector_off + no_weather))
 }
 
 fn spans_lines(file: Str, line: Int) -> Text {
@@ -964,8 +903,8 @@ fn annotated(text: Str, remarks: [Remark]) -> (Text, Int?) {
 test "notes change nothing, but for a warning at each file's first that spans lines" (
   remarks: [List<Remark>; 4],
 ) with scenarios {
-  with_survey(() => {
-    plain = Files {}.run()
+  Files {}.on_disk(() => {
+    plain = run_command(all_files)
     var warnings = ""
     for index, name in ["c", "r", "w", "p"] {
       (text, first) =
@@ -981,18 +920,16 @@ test "notes change nothing, but for a warning at each file's first that spans li
 
 test "a cell that spans lines gets its warning even in a blank row, or with no listening time"
     with scenarios {
-  with_survey(() => {
-    expect Files { weather: "time,wind,temperature\n,,\"\n\"" }.run() == CommandResult {
-      exit_code: 1,
-      stderr: "batmap: warning: {spans_lines("w", 2)}\n"
-        + "batmap: no detector was running while the weather was known\n",
-    }
-  })
+  expect Files { weather: "time,wind,temperature\n,,\"\n\"" }.run() == CommandResult {
+    exit_code: 1,
+    stderr: "batmap: warning: {spans_lines("w", 2)}\n"
+      + "batmap: no detector was running while the weather was known\n",
+  }
 }
 
 test "a file that's two of the inputs gets one warning, by its name as given" with scenarios {
-  with_survey(() => {
-    plain = Files {}.run()
+  Files {}.on_disk(() => {
+    plain = run_command(all_files)
     run = "{at("20:00")},{at("20:30")}"
     write_file(
       "both",
