@@ -170,13 +170,22 @@ test "a power curve that reaches all the monitored wind gets no warning" with sc
   expect files.run().stderr.starts_with("2 passes")
 }
 
-// Expects a run that succeeds, with just these warnings and then the three lines of a summary.
-fn expect_warnings(ran: CommandResult, warnings: [Str], loses: Str) {
+// Expects a run that succeeds, with just these lines of warnings and summary.
+fn expect_report(ran: CommandResult, lines: [Str]) {
+  expect ran.exit_code == 0
+  expect ran.stderr.lines() == lines
+}
+
+// Expects a run that succeeds, with just these warnings and then the three lines of any summary.
+fn expect_warnings(ran: CommandResult, warnings: [Str]) {
   lines = ran.stderr.lines()
   expect ran.exit_code == 0
   expect lines.size == warnings.size + 3
   for index, warning in warnings { expect lines[index] == "batmap: warning: {warning}" }
-  expect lines.last()
+}
+
+fn expect_full_coverage(ran: CommandResult, loses: Str) {
+  expect ran.stderr.lines().last()
     == "That covers 100% of matched passes (target 90%) and loses {loses} of the energy in the monitored time."
 }
 
@@ -186,14 +195,21 @@ const starts_at_6 =
   "the power curve starts at 6 m/s with 390 kW, so lighter winds count as no power"
 
 test "a power curve that lacks its low end gets a warning" with scenarios {
-  expect_warnings(Files { power: curve_from_6 }.run(), [starts_at_6], loses: "0 kWh, 0%")
+  ran = Files { power: curve_from_6 }.run()
+  expect_warnings(ran, [starts_at_6])
+  expect_full_coverage(ran, loses: "0 kWh, 0%")
   at_five_percent = Files { power: "wind,power\n4.5,115\n12,2300\n25,1000" }
-  expect_warnings(at_five_percent.run(), [], loses: "43.4 kWh, 18.7%")
+
+  quiet = at_five_percent.run()
+  expect_warnings(quiet, [])
+  expect_full_coverage(quiet, loses: "43.4 kWh, 18.7%")
 }
 
 test "a missing low end gets no warning if no lighter wind was monitored" with scenarios {
   windy = winds_at([("20:00", "6"), ("20:10", "7"), ("20:20", "8"), ("20:30", "2")])
-  expect_warnings(Files { weather: windy, power: curve_from_6 }.run(), [], loses: "183 kWh, 51.7%")
+  ran = Files { weather: windy, power: curve_from_6 }.run()
+  expect_warnings(ran, [])
+  expect_full_coverage(ran, loses: "183 kWh, 51.7%")
 }
 
 test "a curve's start is written in full, with no trailing zeros or commas" with scenarios {
@@ -213,8 +229,13 @@ fn hourly() -> Files {
 }
 
 test "hourly weather gets a warning, unless the interval is an hour" with scenarios {
-  expect_warnings(hourly().run(), [too_sparse, many_unmatched], loses: "21.7 kWh, 9.18%")
-  expect_warnings(hourly().run("--interval 1h"), [], loses: "130 kWh, 9.18%")
+  ran = hourly().run()
+  expect_warnings(ran, [too_sparse, many_unmatched])
+  expect_full_coverage(ran, loses: "21.7 kWh, 9.18%")
+
+  quiet = hourly().run("--interval 1h")
+  expect_warnings(quiet, [])
+  expect_full_coverage(quiet, loses: "130 kWh, 9.18%")
 }
 
 test "one long spacing in two gets no warning, and nor does a detector that never ran"
@@ -224,7 +245,9 @@ test "one long spacing in two gets no warning, and nor does a detector that neve
     weather: winds_at([("20:00", "4"), ("20:10", "NA"), ("21:10", "8")]),
   }
 
-  expect_warnings(files.run(), [many_unmatched], loses: "21.7 kWh, 11.2%")
+  ran = files.run()
+  expect_warnings(ran, [many_unmatched])
+  expect_full_coverage(ran, loses: "21.7 kWh, 11.2%")
 }
 
 fn no_clicks(name: Str) -> Text {
@@ -238,7 +261,9 @@ test "a detector with no clicks gets a warning, but not one whose clicks miss it
     runs: runs_until([("T1", "20:30"), ("T2", "20:30"), ("T3", "20:10")]),
   }
 
-  expect_warnings(files.run(), [no_clicks("T1"), many_unmatched], loses: "21.7 kWh, 9.18%")
+  ran = files.run()
+  expect_warnings(ran, [no_clicks("T1"), many_unmatched])
+  expect_full_coverage(ran, loses: "21.7 kWh, 9.18%")
 }
 
 test "a silent detector's name is escaped, and never cut short" with scenarios {
@@ -258,11 +283,9 @@ test "several slips at once get a warning each" with scenarios {
     power: curve_from_6,
   }
 
-  expect_warnings(
-    files.run(),
-    [no_clicks("T2"), starts_at_6, too_sparse, many_unmatched],
-    loses: "0 kWh, 0%",
-  )
+  ran = files.run()
+  expect_warnings(ran, [no_clicks("T2"), starts_at_6, too_sparse, many_unmatched])
+  expect_full_coverage(ran, loses: "0 kWh, 0%")
 }
 
 test "warnings come before the failure for no listening time" with scenarios {
@@ -362,7 +385,7 @@ data Evening { date: Text, readings: List<(F64, Int, Int)> }
 
 const straight_curve = "wind,power\n3,0\n13,3000\n25,3000"
 
-fn files_of(evenings: [Evening]) -> Files {
+fn survey_of_evenings(evenings: [Evening]) -> Files {
   var files = Files {
     clicks: "detector,time\n",
     runs: "detector,start,end\n",
@@ -383,19 +406,13 @@ fn files_of(evenings: [Evening]) -> Files {
   files
 }
 
-fn expect_summary(files: Files, options: Str, lines: [Str]) {
-  ran = files.run(options)
-  expect ran.exit_code == 0
-  expect ran.stderr.lines() == lines
-}
-
 test "a month that the target doesn't need gets no pause" with scenarios {
-  files = files_of([
+  files = survey_of_evenings([
     Evening { date: "2026-08-10", readings: [(4, 15, 6), (5, 15, 3), (8, 15, 0)] },
     Evening { date: "2026-10-10", readings: [(4, 15, 0), (5, 15, 1), (8, 9, 0)] },
   ])
 
-  expect_summary(files, "--monthly", [
+  expect_report(files.run("--monthly"), [
     "10 passes: 10 matched in 1 h of listening, 0 unmatched (0 outside running times, 0 without weather).",
     "August: pause when wind is below 5.5 m/s and temperature is at least 14 °C (100% of 9 passes, 150 kWh).",
     "October: no pause (1 pass).",
@@ -406,12 +423,12 @@ test "a month that the target doesn't need gets no pause" with scenarios {
 }
 
 test "a floor keeps a quiet month from being abandoned" with scenarios {
-  files = files_of([
+  files = survey_of_evenings([
     Evening { date: "2026-08-10", readings: [(4, 15, 8), (8, 15, 0)] },
     Evening { date: "2026-10-10", readings: [(5, 9, 1), (8, 9, 1)] },
   ])
 
-  expect_summary(files, "--monthly --target 80 --month-floor 50", [
+  expect_report(files.run("--monthly --target 80 --month-floor 50"), [
     "10 passes: 10 matched in 0.667 h of listening, 0 unmatched (0 outside running times, 0 without weather).",
     "August: pause when wind is below 4.5 m/s and temperature is at least 14 °C (100% of 8 passes, 50 kWh).",
     "October: pause when wind is below 5.5 m/s and temperature is at least 8 °C (50% of 2 passes, 100 kWh).",
@@ -422,13 +439,13 @@ test "a floor keeps a quiet month from being abandoned" with scenarios {
 }
 
 test "the cheapest schedule may leave out the month with the best value" with scenarios {
-  files = files_of([
+  files = survey_of_evenings([
     Evening { date: "2026-07-10", readings: [(6, 15, 4), (9, 15, 0)] },
     Evening { date: "2026-08-10", readings: [(5.5, 15, 3), (9, 15, 0)] },
     Evening { date: "2026-09-10", readings: [(5.5, 15, 3), (9, 15, 0)] },
   ])
 
-  expect_summary(files, "--monthly --target 60", [
+  expect_report(files.run("--monthly --target 60"), [
     "10 passes: 10 matched in 1 h of listening, 0 unmatched (0 outside running times, 0 without weather).",
     "July: no pause (4 passes).",
     "August: pause when wind is below 6 m/s and temperature is at least 14 °C (100% of 3 passes, 125 kWh).",
@@ -440,14 +457,14 @@ test "the cheapest schedule may leave out the month with the best value" with sc
 }
 
 test "the same month of different years is pooled, and January comes first" with scenarios {
-  files = files_of([
+  files = survey_of_evenings([
     Evening { date: "2026-09-10", readings: [(4, 15, 1), (9, 15, 0)] },
     Evening { date: "2027-09-10", readings: [(4, 15, 1), (9, 15, 0)] },
     Evening { date: "2027-05-10", readings: [(5, 15, 2), (9, 15, 0)] },
     Evening { date: "2027-06-10", readings: [(4, 15, 0), (9, 15, 0)] },
   ])
 
-  expect_summary(files, "--monthly --target 50", [
+  expect_report(files.run("--monthly --target 50"), [
     "4 passes: 4 matched in 1.33 h of listening, 0 unmatched (0 outside running times, 0 without weather).",
     "May: no pause (2 passes).",
     "June: no pause (0 passes).",
@@ -478,7 +495,7 @@ test "a month's last night isn't split at midnight" with scenarios {
     power: straight_curve,
   }
 
-  expect_summary(files, "--monthly", [
+  expect_report(files.run("--monthly"), [
     "2 passes: 2 matched in 0.5 h of listening, 0 unmatched (0 outside running times, 0 without weather).",
     "August: pause when wind is below 5.5 m/s and temperature is at least 14 °C (100% of 2 passes, 150 kWh).",
     "Not monitored: January, February, March, April, May, June, July, September, October, November, December.",
@@ -508,7 +525,7 @@ test "hours and energy are split at local noon, and a pass goes by its first cli
     power: straight_curve,
   }
 
-  expect_summary(files, "--monthly --utc-offset -5 --target 100", [
+  expect_report(files.run("--monthly --utc-offset -5 --target 100"), [
     "3 passes: 3 matched in 0.333 h of listening, 0 unmatched (0 outside running times, 0 without weather).",
     "August: pause when wind is below 5.5 m/s and temperature is at least 14 °C (100% of 1 pass, 60 kWh).",
     "September: pause when wind is below 5.5 m/s and temperature is at least 14 °C (100% of 2 passes, 40 kWh).",
@@ -573,7 +590,7 @@ test "--crop-wind is rounded up to a cell's edge, and the summary says what's le
     ("0.1", "Not drawn: 1 pass in 0.667 h of listening, at 5.5 m/s or more."),
   )
 
-  expect_summary(files_of([stormy_evening]), "--crop-wind {speed}", [
+  expect_report(survey_of_evenings([stormy_evening]).run("--crop-wind {speed}"), [
     "10 passes: 10 matched in 1 h of listening, 0 unmatched (0 outside running times, 0 without weather).",
     "Pause when wind is below 5.5 m/s and temperature is at least 14 °C.",
     "That covers 90% of matched passes (target 90%) and loses 150 kWh, 8.24% of the energy in the monitored time.",
@@ -582,10 +599,10 @@ test "--crop-wind is rounded up to a cell's edge, and the summary says what's le
 }
 
 test "what's not drawn has every detector's hours, and no unmatched passes" with scenarios {
-  var files = files_of([stormy_evening])
+  var files = survey_of_evenings([stormy_evening])
   files.clicks.add("T2,2026-08-10T20:31:00Z\nT2,2026-08-10T20:41:00Z\n")
   files.runs.add("T2,2026-08-10T20:40:00Z,2026-08-10T21:00:00Z\n")
-  expect_summary(files, "--wind-step 2 --target 80 --crop-wind 9", [
+  expect_report(files.run("--wind-step 2 --target 80 --crop-wind 9"), [
     "12 passes: 11 matched in 1.33 h of listening, 1 unmatched (1 outside running times, 0 without weather).",
     "Pause when wind is below 6 m/s and temperature is at least 14 °C.",
     "That covers 81.8% of matched passes (target 80%) and loses 150 kWh, 8.24% of the energy in the monitored time.",
@@ -600,7 +617,7 @@ const stormy_autumn = [
 ]
 
 test "with --monthly, what's not drawn is for the whole survey" with scenarios {
-  expect_summary(files_of(stormy_autumn), "--monthly --crop-wind 10", [
+  expect_report(survey_of_evenings(stormy_autumn).run("--monthly --crop-wind 10"), [
     "20 passes: 20 matched in 1.83 h of listening, 0 unmatched (0 outside running times, 0 without weather).",
     "August: pause when wind is below 5.5 m/s and temperature is at least 14 °C (90% of 10 passes, 150 kWh).",
     "October: pause when wind is below 4.5 m/s and temperature is at least 10 °C (90% of 10 passes, 50 kWh).",
@@ -613,8 +630,12 @@ test "with --monthly, what's not drawn is for the whole survey" with scenarios {
 }
 
 test "what's not drawn is given even with no matched passes" with scenarios {
-  files = Files { ..files_of([stormy_evening]), clicks: "detector,time\nT1,2026-08-10T19:50:00Z" }
-  expect_summary(files, each("--crop-wind 8", "--crop-wind 8 --monthly"), [
+  files = Files {
+    ..survey_of_evenings([stormy_evening]),
+    clicks: "detector,time\nT1,2026-08-10T19:50:00Z",
+  }
+
+  expect_report(files.run(each("--crop-wind 8", "--crop-wind 8 --monthly")), [
     "batmap: warning: {many_unmatched}",
     "1 pass: 0 matched in 1 h of listening, 1 unmatched (1 outside running times, 0 without weather).",
     "No passes were matched, so no limits were chosen.",
@@ -633,7 +654,7 @@ fn expect_maps_to_end_at(wind: F64, svg: Str, headings: [Str]) {
 }
 
 test "a cropped map runs on to the wind limit" with scenarios {
-  files = files_of([stormy_evening])
+  files = survey_of_evenings([stormy_evening])
   ran = files.run("--crop-wind 4")
   expect_maps_to_end_at(5.5, ran.stdout, ["Passes per listening hour"])
   expect ran.stderr
@@ -641,7 +662,7 @@ test "a cropped map runs on to the wind limit" with scenarios {
 }
 
 test "with --monthly, every cropped map runs on to the highest month's limit" with scenarios {
-  files = files_of(stormy_autumn)
+  files = survey_of_evenings(stormy_autumn)
   ran = files.run("--monthly --crop-wind 5")
   expect_maps_to_end_at(5.5, ran.stdout, [
     "August: pause when wind is below 5.5 m/s and temperature is at least 14 °C",
@@ -655,20 +676,21 @@ test "with --monthly, every cropped map runs on to the highest month's limit" wi
 }
 
 test "a crop changes nothing if the pause reaches the grid's end" with scenarios {
-  files = files_of([Evening { date: "2026-08-10", readings: [(4, 15, 1), (5, 15, 1)] }])
+  files = survey_of_evenings([Evening { date: "2026-08-10", readings: [(4, 15, 1), (5, 15, 1)] }])
   ran = files.run("--crop-wind 2")
   expect_maps_to_end_at(5.5, ran.stdout, ["Passes per listening hour"])
   expect ran == files.run()
 }
 
 test "a crop at or past the grid's end changes nothing" with scenarios {
-  (files, mode, speed) = (files_of([stormy_evening]), each("", "--monthly"), each("24.1", "120"))
+  (files, mode, speed) =
+    (survey_of_evenings([stormy_evening]), each("", "--monthly"), each("24.1", "120"))
   plain = files.run(mode)
   expect plain.exit_code == 0 and files.run("--crop-wind {speed} {mode}") == plain
 }
 
 test "wind that's cropped off still gets its warning" with scenarios {
-  files = Files { ..files_of([stormy_evening]), power: "wind,power\n3,0\n13,3000" }
+  files = Files { ..survey_of_evenings([stormy_evening]), power: "wind,power\n3,0\n13,3000" }
   expect files.run("--crop-wind 12").stderr.lines()[0]
     == "batmap: warning: the power curve ends at 13 m/s, so stronger winds count as no power"
 }
@@ -707,7 +729,7 @@ test "a detector that runs for long without a click gets a warning for each stre
     power: straight_curve,
   }
 
-  expect_summary(files, "", [
+  expect_report(files.run(), [
     "batmap: warning: {too_sparse}",
     `batmap: warning: detector "T1" ran for 120 h without a click, from 2026-08-26`,
     `batmap: warning: detector "T1" ran for 109 h without a click, from 2026-08-31`,
@@ -765,7 +787,7 @@ test "wind that never changes gets a warning, whatever it did while nobody liste
     power: straight_curve,
   }
 
-  expect_summary(files, "--interval 12h", [
+  expect_report(files.run("--interval 12h"), [
     "batmap: warning: {too_sparse}",
     "batmap: warning: the wind stays at 0 m/s for 27 h of monitored time, from 2026-08-01",
     "10 passes: 9 matched in 51 h of listening, 1 unmatched (1 outside running times, 0 without weather).",
@@ -775,7 +797,7 @@ test "wind that never changes gets a warning, whatever it did while nobody liste
 }
 
 // The matched passes come a minute apart from 20:00.
-fn files_with(matched: Int, detector_off: Int, no_weather: Int) -> Files {
+fn survey_with_pass_counts(matched: Int, detector_off: Int, no_weather: Int) -> Files {
   var clicks = "detector,time\n"
   for minute in 0..matched { clicks.add("T1,{at("20:{minute.zero_pad(2)}")}\n") }
   for minute in 0..detector_off { clicks.add("T1,2026-08-01T20:0{5 + minute}:00+02:00\n") }
@@ -784,7 +806,7 @@ fn files_with(matched: Int, detector_off: Int, no_weather: Int) -> Files {
 }
 
 test "many unmatched passes get a warning, counting both reasons together" with scenarios {
-  expect_summary(files_with(matched: 17, detector_off: 1, no_weather: 1), "", [
+  expect_report(survey_with_pass_counts(matched: 17, detector_off: 1, no_weather: 1).run(), [
     "batmap: warning: {many_unmatched}",
     "19 passes: 17 matched in 0.5 h of listening, 2 unmatched (1 outside running times, 1 without weather).",
     "Pause when wind is below 5.5 m/s and temperature is at least 14 °C.",
@@ -794,7 +816,7 @@ test "many unmatched passes get a warning, counting both reasons together" with 
 
 test "unmatched passes get a warning just when they're more than a tenth" with scenarios {
   (matched, detector_off, no_weather) = (each(0, 8, 9, 17, 18, 26, 27), each(0..=2), each(0..=2))
-  ran = files_with(matched, detector_off, no_weather).run()
+  ran = survey_with_pass_counts(matched, detector_off, no_weather).run()
   expect ran.exit_code == 0
   expect ran.stderr.contains(many_unmatched) == (matched < 9 * (detector_off + no_weather))
 }
@@ -828,7 +850,7 @@ test "a file with ditto marks or a long note is read, and gets one warning" with
     power: straight_curve,
   }
 
-  expect_summary(files, "", [
+  expect_report(files.run(), [
     "batmap: warning: {spans_lines("c", 3)}",
     "batmap: warning: {spans_lines("r", 2)}",
     "4 passes: 4 matched in 0.333 h of listening, 0 unmatched (0 outside running times, 0 without weather).",
@@ -861,7 +883,7 @@ test "a survey with every kind of damage gets its warnings in order" with scenar
     power: straight_curve,
   }
 
-  expect_summary(files, "--interval 12h --monthly", [
+  expect_report(files.run("--interval 12h --monthly"), [
     "batmap: warning: {no_clicks("T2")}",
     `batmap: warning: detector "T1" ran for 120 h without a click, from 2026-08-10`,
     "batmap: warning: the wind stays at 4.25 m/s for 36 h of monitored time, from 2026-08-10",
