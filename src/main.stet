@@ -101,7 +101,7 @@ fn run(options: Options) {
   io.print_error(summary)
 }
 
-fn main() -> u8 {
+pub fn main() -> u8 {
   // Otherwise a second --clicks would replace the first, whose passes would be lost.
   options = cli.read<Options>("batmap", reject_repeats: true) catch e { return cli.report(e) }
   run(options) catch e {

@@ -1,44 +1,10 @@
 // These tests run the real main on a simulated machine.
-import time
 import server/scenarios { CommandResult, check_all_or_nothing, read_file, run_command, write_file }
+import ./sample_files {
+  Evening, Files, all_files, at, curve_from_6, expect_report, many_unmatched, no_clicks, runs_until,
+  straight_curve, survey_of_evenings, winds_at,
+}
 import ./viewer { Page, is_near }
-
-// The text of a survey's four files. As it stands, this one gets no warning.
-data Files {
-  clicks: Text = "detector,time\nT1,{at("20:01")}\nT1,{at("20:11")}",
-  runs: Text = runs_until([("T1", "20:30")]),
-  weather: Text = winds_at([("20:00", "4"), ("20:10", "5"), ("20:20", "8")]),
-  power: Text = "wind,power\n3,0\n6,390\n12,2300\n25,2300",
-}
-
-fn at(clock: Str) -> Text { "2026-08-01T{clock}:00Z" }
-
-// Each run starts at 20:00.
-fn runs_until(ends: [(Str, Str)]) -> Text {
-  "detector,start,end\n" + ends.map(((name, end)) => "{name},{at("20:00")},{at(end)}").join("\n")
-}
-
-fn winds_at(readings: [(Str, Str)]) -> Text {
-  "time,wind,temperature\n" + readings.map(((clock, wind)) => "{at(clock)},{wind},15").join("\n")
-}
-
-// Runs the scene on a new machine that has just these files.
-fn Files.on_disk(self, scene: fn()) {
-  scenarios.run(
-    main,
-    autostart: false,
-    files: [("c", @clicks), ("r", @runs), ("w", @weather), ("p", @power)],
-    scene,
-  )
-}
-
-const all_files = "--clicks c --runs r --weather w --power p"
-
-fn Files.run(self, options: Str = "") -> CommandResult {
-  var ran: CommandResult? = none
-  @on_disk(() => { ran = run_command("{all_files} {options}") })
-  ran else panic("the scene has run")
-}
 
 // Two passes in a calm, warm half hour, one in a windy one, and none in a cold one. Then there's
 // one with no weather, and one after the detector has stopped.
@@ -63,9 +29,6 @@ const mast = Files {
 }
 
 const half_hourly = "--interval 30m"
-
-const many_unmatched =
-  "more than 10% of passes are unmatched, so check the time zones, runs and weather"
 
 // Two of the mast's five passes are unmatched.
 const mast_warning = "batmap: warning: {many_unmatched}"
@@ -170,12 +133,6 @@ test "a power curve that reaches all the monitored wind gets no warning" with sc
   expect files.run().stderr.starts_with("2 passes")
 }
 
-// Expects a run that succeeds, with just these lines of warnings and summary.
-fn expect_report(ran: CommandResult, lines: [Str]) {
-  expect ran.exit_code == 0
-  expect ran.stderr.lines() == lines
-}
-
 // Expects a run that succeeds, with just these warnings and then the three lines of any summary.
 fn expect_warnings(ran: CommandResult, warnings: [Str]) {
   lines = ran.stderr.lines()
@@ -188,8 +145,6 @@ fn expect_full_coverage(ran: CommandResult, loses: Str) {
   expect ran.stderr.lines().last()
     == "That covers 100% of matched passes (target 90%) and loses {loses} of the energy in the monitored time."
 }
-
-const curve_from_6 = "wind,power\n6,390\n12,2300\n25,2300"
 
 const starts_at_6 =
   "the power curve starts at 6 m/s with 390 kW, so lighter winds count as no power"
@@ -248,10 +203,6 @@ test "one long spacing in two gets no warning, and nor does a detector that neve
   ran = files.run()
   expect_warnings(ran, [many_unmatched])
   expect_full_coverage(ran, loses: "21.7 kWh, 11.2%")
-}
-
-fn no_clicks(name: Str) -> Text {
-  "detector \"{name}\" has running times but no clicks, so its hours count as having no bats"
 }
 
 test "a detector with no clicks gets a warning, but not one whose clicks miss its runs"
@@ -377,33 +328,6 @@ test "whatever fails, the saved picture is the old one or the new one" with scen
     write_file("map.svg", "old")
     check_all_or_nothing("{all_files} -o map.svg")
   })
-}
-
-// A run from 20:00 on this date, with a reading every ten minutes. Each has its wind, its
-// temperature and a number of passes.
-data Evening { date: Text, readings: List<(F64, Int, Int)> }
-
-const straight_curve = "wind,power\n3,0\n13,3000\n25,3000"
-
-fn survey_of_evenings(evenings: [Evening]) -> Files {
-  var files = Files {
-    clicks: "detector,time\n",
-    runs: "detector,start,end\n",
-    weather: "time,wind,temperature\n",
-    power: straight_curve,
-  }
-
-  for evening in evenings {
-    dusk = time.parse("{evening.date}T20:00:00Z") else panic("it's a valid date")
-    files.runs.add("T1,{dusk},{dusk + 10m * evening.readings.size}\n")
-    for index, (wind, temperature, count) in evening.readings {
-      start = dusk + 10m * index
-      files.weather.add("{start},{wind},{temperature}\n")
-      for pass in 1..=count { files.clicks.add("T1,{start + 30s * pass}\n") }
-    }
-  }
-
-  files
 }
 
 test "a month that the target doesn't need gets no pause" with scenarios {
