@@ -1,7 +1,7 @@
 // The command's main job, what it refuses and what it saves. Its other tests are in main_warnings,
 // main_monthly and main_crop.
 import server/scenarios { CommandResult, check_all_or_nothing, read_file, run_command, write_file }
-import ./sample_files { Files, all_files, many_unmatched, no_clicks }
+import ./sample_files { Files, all_files, expect_report, many_unmatched, no_clicks, straight_curve }
 
 // Two passes in a calm, warm half hour, one in a windy one, and none in a cold one. Then there's
 // one with no weather, and one after the detector has stopped.
@@ -49,6 +49,43 @@ test "the options change the passes and the grid" with scenarios {
     .contains("below 8 m/s and temperature is at least 10 °C")
 }
 
+test "each detector's clicks make their own passes, and runs that overlap count once"
+    with scenarios {
+  files = Files {
+    clicks: """
+      detector,time
+      T1,2026-08-10T20:01:00Z
+      T1,2026-08-10T20:01:05Z
+      T1,2026-08-10T20:01:10.001Z
+      T2,2026-08-10T20:09:58Z
+      T2,2026-08-10T20:10:02Z
+      T1,2026-08-10T20:10:02Z
+      """,
+    runs: """
+      detector,start,end
+      T1,2026-08-10T20:00:00Z,2026-08-10T20:20:00Z
+      T1,2026-08-10T20:10:00Z,2026-08-10T20:30:00Z
+      T2,2026-08-10T20:00:00Z,2026-08-10T20:15:00Z
+      """,
+    weather: """
+      time,wind,temperature
+      2026-08-10T20:00:00Z,4,15
+      2026-08-10T20:10:00Z,5,15
+      2026-08-10T20:20:00Z,8,15
+      """,
+    power: straight_curve,
+  }
+
+  options = "--gap 5s --target 75"
+  (ran, saved) = files.run_and_save(options)
+  expect ran.stdout == "" and saved == files.run(options).stdout
+  expect_report(ran, [
+    "4 passes: 4 matched in 0.75 h of listening, 0 unmatched (0 outside running times, 0 without weather).",
+    "Pause when wind is below 4.5 m/s and temperature is at least 14 °C.",
+    "That covers 75% of matched passes (target 75%) and loses 50 kWh, 12.5% of the energy in the monitored time.",
+  ])
+}
+
 test "the defaults are those in README.md" with scenarios {
   // One silence is as long as the gap, and the next is just longer.
   clicks = "{mast.clicks}\nmast,2026-08-01T22:05:04Z\nmast,2026-08-01T22:05:05.001Z"
@@ -74,6 +111,41 @@ test "rows that are repeated or out of order change nothing" with scenarios {
 
   plain = mast.run(half_hourly)
   expect plain.exit_code == 0 and jumbled.run(half_hourly) == plain
+}
+
+test "columns may be in any order and case, and extra places are rounded down" with scenarios {
+  files = Files {
+    clicks: """
+      Time,kHz,Detector
+      2026-08-10 22:11:00+02:00,45,T1
+      2026-08-10T20:01:00Z,45,T1
+      2026-08-10T20:21:00Z,25,T1
+      2026-08-10T20:01:00Z,45,T1
+
+      """.replace("\n", "\r\n"),
+    runs: """
+      detector,start,end
+      T1,2026-08-10T20:00:00Z,2026-08-10T20:30:00Z
+      """,
+    weather: """
+      Temperature,Wind,Time
+      0,5.5,2026-08-10T20:20:00Z
+      -0.0001,4,2026-08-10T20:00:00Z
+      0,5.4999,2026-08-10T20:10:00Z
+      0,5.5,2026-08-10T20:20:00Z
+
+      """.replace("\n", "\r\n"),
+    power: straight_curve,
+  }
+
+  options = "--temperature-step 5 --target 66.6"
+  (ran, saved) = files.run_and_save(options)
+  expect ran.stdout == "" and saved == files.run(options).stdout
+  expect_report(ran, [
+    "3 passes: 3 matched in 0.5 h of listening, 0 unmatched (0 outside running times, 0 without weather).",
+    "Pause when wind is below 5.5 m/s and temperature is at least -5 °C.",
+    "That covers 66.6% of matched passes (target 66.6%) and loses 175 kWh, 58.3% of the energy in the monitored time.",
+  ])
 }
 
 test "a detector that heard nothing still adds its hours" with scenarios {
@@ -112,6 +184,19 @@ test "input that can't be used is refused" with scenarios {
   })
 }
 
+test "readings that disagree are refused, whatever their zones, and nothing is saved"
+    with scenarios {
+  var files = Files {}
+  files.weather.add("\n2026-08-01T22:10:00+02:00,5.1,15")
+  expect files.run_and_save()
+    == (refusal("w: two readings for 2026-08-01T20:10:00Z disagree"), none)
+}
+
+test "a logger's error code is refused by its line, and nothing is saved" with scenarios {
+  files = Files { weather: Files {}.weather.replace(",5,15", ",5,-99") }
+  expect files.run_and_save() == (refusal("w: line 3: temperature must be from -90 to 60 °C"), none)
+}
+
 test "an option that's out of range is refused" with scenarios {
   option = each(
     "--target 0",
@@ -136,16 +221,17 @@ test "a second file for one input is refused, and doesn't replace the first" wit
 }
 
 test "the picture is printed or saved, and never replaces an input" with scenarios {
-  Files {}.on_disk(() => {
+  files = Files {}
+  files.on_disk(() => {
     printed = run_command(all_files).stdout
     expect printed.starts_with("<svg ") and printed.ends_with("</svg>\n")
     expect run_command("{all_files} -o map.svg").stdout == ""
     expect read_file("map.svg") == printed
-    for input in ["c", "r", "w", "p"] {
+    inputs = [("c", files.clicks), ("r", files.runs), ("w", files.weather), ("p", files.power)]
+    for (input, text) in inputs {
       expect run_command("{all_files} -o ./{input}") == refusal("--out would overwrite {input}")
+      expect read_file(input) == text
     }
-
-    expect read_file("w") == Files {}.weather
   })
 }
 

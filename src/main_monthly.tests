@@ -1,7 +1,8 @@
 // The command with --monthly.
 import server/scenarios { CommandResult }
 import ./sample_files {
-  Evening, Files, at, curve_from_6, expect_report, straight_curve, survey_of_evenings, winds_at,
+  Evening, Files, at, curve_from_6, expect_report, many_unmatched, straight_curve,
+  survey_of_evenings, winds_at,
 }
 
 test "a month that the target doesn't need gets no pause" with scenarios {
@@ -143,6 +144,43 @@ test "months begin at noon in UTC by default, and an offset may be from -12 to +
   expect files.run("--monthly").stderr.contains("May, June, September")
   expect files.run("--monthly --utc-offset -12").stderr.contains("May, June, August, September")
   expect files.run("--monthly --utc-offset +14").stderr.contains("May, June, July, September")
+}
+
+test "a minute with weather makes a month monitored, and --monthly may be repeated" with scenarios {
+  files = Files {
+    clicks: """
+      detector,time
+      T1,2026-08-10T20:01:00Z
+      T1,2026-08-10T20:11:00Z
+      T1,2026-09-10T21:00:00Z
+      """,
+    runs: """
+      detector,start,end
+      T1,2026-08-10T20:00:00Z,2026-08-10T20:30:00Z
+      T1,2026-09-10T20:00:00Z,2026-09-10T23:00:00Z
+      T1,2026-10-10T20:00:00Z,2026-10-10T20:01:00Z
+      """,
+    weather: """
+      time,wind,temperature
+      2026-08-10T20:00:00Z,4,15
+      2026-08-10T20:10:00Z,5,15
+      2026-08-10T20:20:00Z,8,15
+      2026-10-10T20:00:00Z,5,9
+      """,
+    power: straight_curve,
+  }
+
+  (ran, saved) = files.run_and_save("--monthly --monthly")
+  expect ran.stdout == "" and saved == files.run("--monthly").stdout
+  expect_report(ran, [
+    "batmap: warning: {many_unmatched}",
+    "3 passes: 2 matched in 0.517 h of listening, 1 unmatched (0 outside running times, 1 without weather).",
+    "August: pause when wind is below 5.5 m/s and temperature is at least 14 °C (100% of 2 passes, 150 kWh).",
+    "October: no pause (0 passes).",
+    "Not monitored: January, February, March, April, May, June, July, September, November, December.",
+    "That covers 100% of matched passes (target 90%) and loses 150 kWh, 36.6% of the energy in the monitored time.",
+    "One pair for all months would lose 150 kWh.",
+  ])
 }
 
 test "a monthly option is refused without --monthly, even at its default" with scenarios {

@@ -29,6 +29,41 @@ test "a misspelled detector and a short power curve get warnings" with scenarios
   ]
 }
 
+test "detectors with no running times are named in the order of the clicks file" with scenarios {
+  files = Files {
+    clicks: """
+      detector,time
+      T1,2026-08-10T20:01:00Z
+      T1,2026-08-10T20:21:00Z
+      t1,2026-08-10T20:02:00Z
+      A9,2026-08-10T20:03:00Z
+      """,
+    runs: """
+      detector,start,end
+      T1,2026-08-10T20:00:00Z,2026-08-10T20:30:00Z
+      """,
+    weather: """
+      time,wind,temperature
+      2026-08-10T20:00:00Z,4,15
+      2026-08-10T20:10:00Z,5,15
+      2026-08-10T20:20:00Z,8,15
+      """,
+    power: "wind,power\n3,0\n6,900\n",
+  }
+
+  (ran, saved) = files.run_and_save()
+  expect ran.stdout == "" and saved == files.run().stdout
+  expect_report(ran, [
+    `batmap: warning: detector "t1" has clicks but no running times`,
+    `batmap: warning: detector "A9" has clicks but no running times`,
+    "batmap: warning: the power curve ends at 6 m/s, so stronger winds count as no power",
+    "batmap: warning: {many_unmatched}",
+    "4 passes: 2 matched in 0.5 h of listening, 2 unmatched (2 outside running times, 0 without weather).",
+    "Pause when wind is below 8.5 m/s and temperature is at least 14 °C.",
+    "That covers 100% of matched passes (target 90%) and loses 150 kWh, 100% of the energy in the monitored time.",
+  ])
+}
+
 test "a run that ends as it starts is no running time, and so gets a warning if there are clicks"
     with scenarios {
   var files = Files { runs: runs_until([("T1", "20:30"), ("hedge", "20:00")]) }
@@ -415,6 +450,18 @@ test "warnings come before the failure for no listening time" with scenarios {
   expect files.run() == CommandResult {
     exit_code: 1,
     stderr: "batmap: warning: {no_clicks("T1")}\nbatmap: warning: {too_sparse}\n"
+      + "batmap: no detector was running while the weather was known\n",
+  }
+}
+
+test "runs that only touch the weather give a warning and a failure, and nothing is saved"
+    with scenarios {
+  runs = "detector,start,end\nT1,{at("20:30")},{at("21:00")}\nT2,{at("19:00")},{at("20:00")}"
+  (ran, saved) = Files { runs }.run_and_save()
+  expect saved is none
+  expect ran == CommandResult {
+    exit_code: 1,
+    stderr: "batmap: warning: {no_clicks("T2")}\n"
       + "batmap: no detector was running while the weather was known\n",
   }
 }

@@ -1,6 +1,6 @@
 // Short ways to write a survey's files, and to run the real main on them on a simulated machine.
 import time
-import server/scenarios { CommandResult, run_command }
+import server/scenarios { CommandResult, read_file, run_command }
 import ./main as batmap
 
 // The text of a survey's four files. As it stands, this one gets no warning.
@@ -67,6 +67,17 @@ pub fn Files.run(self, options: Str = "") -> CommandResult {
   var ran: CommandResult? = none
   @on_disk(() => { ran = run_command("{all_files} {options}") })
   ran else panic("the scene has run")
+}
+
+// Runs it with --out, and also returns the saved picture, if there is one.
+pub fn Files.run_and_save(self, options: Str = "") -> (CommandResult, Text?) {
+  var ran: CommandResult? = none, saved: Text? = none
+  @on_disk(() => {
+    ran = run_command("{all_files} --out map.svg {options}")
+    saved = read_file("map.svg")
+  })
+
+  (ran else panic("the scene has run"), saved)
 }
 
 // Expects a run that succeeds, with just these lines of warnings and summary.
