@@ -1,17 +1,16 @@
-import ./grid { Cell, Grid, Steps }
+import ./grid { Cell }
+import ./sample_grid { grid_of, kwh, weather_of }
 import ./survey { Tally }
 import ./viewer { Page }
-import ./weather { Conditions, Measure }
 
 // Takes the passes and the kilowatt-hours in each band of wind, from calm upward.
 fn svg_of(bands: [(Size, Int)]) -> Text {
-  seen = List.filled_by(bands.size, at => Conditions { wind: Measure(at), temperature: 12 })
-  var totals = Grid.covering(seen, Steps { wind: 1, temperature: 1 }) else panic("there are bands")
-  for at, (passes, kwh) in bands {
-    totals.add(seen[at], Cell { passes, energy: kwh * 3_600_000_000_000 })
-  }
+  amounts = List.filled_by(bands.size, wind => {
+    (passes, kilowatt_hours) = bands[wind]
+    (weather_of(wind, 12), Cell { passes, energy: kwh(kilowatt_hours) })
+  })
 
-  draw(Findings(Tally { grid: totals }, 70)).into_text()
+  draw(Findings(Tally { grid: grid_of(amounts) }, 70)).into_text()
 }
 
 test "the curve steps up through the chosen plan" {

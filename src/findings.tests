@@ -1,13 +1,14 @@
 import time
 import ./helpers { minute, reading_at }
+import ./sample_grid { kwh, whole_steps }
 import ./schedule { Span }
 import ./weather { Measure, Reading, Timeline }
 
 test "amounts are rounded to what a reader needs" {
   expect [0.0, 0.00012345, 1.5, 12.34, 99.99, 12345.6].map(rounded)
     == ["0", "0.000123", "1.5", "12.3", "100", "12,346"]
-  expect energy(3_600_000_000_000) == "1 kWh"
-  expect energy(9_000_000_000_000_000) == "2.5 MWh"
+  expect energy(kwh(1)) == "1 kWh"
+  expect energy(kwh(2500)) == "2.5 MWh"
 }
 
 type Name = a | b | c
@@ -154,7 +155,7 @@ test "each warning appears just when a plain model says so" (drawn: DrawnSurvey)
   }
 
   given = drawn.survey(pace)
-  actual = warnings(given, given.tally(grid.Steps { wind: 1, temperature: 1 }))
+  actual = warnings(given, given.tally(whole_steps))
   expected = drawn.model_warnings(pace)
   expect actual.size == expected.size
   for index, start in expected { expect actual[index].starts_with(start) }

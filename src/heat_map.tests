@@ -1,20 +1,13 @@
-import ./grid { Steps }
+import ./sample_grid { grid_of, weather_of }
 import ./survey { Tally }
 import ./viewer { Page }
-import ./weather { Conditions, Temperature, Wind }
+import ./weather { Conditions }
 
 fn heard(passes: Size, listening: Duration) -> Cell {
   Cell { passes, listening_micros: listening.micros(), energy: 1 }
 }
 
-fn grid_of(cells: [(Wind, Temperature, Cell)]) -> Grid {
-  seen = cells.map(((wind, temperature, _)) => Conditions { wind, temperature })
-  var totals = Grid.covering(seen, Steps { wind: 1, temperature: 1 }) else panic("there are cells")
-  for at, conditions in seen { totals.add(conditions, cells[at].2) }
-  totals
-}
-
-fn svg_of(cells: [(Wind, Temperature, Cell)]) -> Text {
+fn svg_of(cells: [(Conditions, Cell)]) -> Text {
   draw(Findings(Tally { grid: grid_of(cells) }, 90)).into_text()
 }
 
@@ -31,7 +24,7 @@ test "never monitored, no bats and any rate all look different" (rate: F64) {
 }
 
 test "only monitored cells cover the hatching, and the outline fits the paused ones" {
-  svg = svg_of([(1, 11, heard(6, 2h)), (2, 10, heard(0, 1h))])
+  svg = svg_of([(weather_of(1, 11), heard(6, 2h)), (weather_of(2, 10), heard(0, 1h))])
   expect rect_after(svg, "</defs>")
     == "x='80.00' y='150.00' width='690.00' height='420.00' fill='url(#hatching)'"
   expect svg.count("<title>") == 2
@@ -44,15 +37,15 @@ test "only monitored cells cover the hatching, and the outline fits the paused o
 }
 
 test "nothing is outlined if there are no passes" {
-  expect not svg_of([(1, 11, heard(0, 2h))]).contains("id='paused'")
+  expect not svg_of([(weather_of(1, 11), heard(0, 2h))]).contains("id='paused'")
 }
 
 test "a brief cell is marked, and doesn't set the scale" {
   steady = heard(6, 2h)
-  expect Palette([grid_of([(0, 0, steady), (1, 0, heard(1, 2s))])])
-    == Palette([grid_of([(0, 0, steady)])])
-  expect svg_of([(0, 0, heard(1, 59m))]).count("<circle")
-    == svg_of([(0, 0, heard(1, 1h))]).count("<circle") + 1
+  expect Palette([grid_of([(weather_of(0, 0), steady), (weather_of(1, 0), heard(1, 2s))])])
+    == Palette([grid_of([(weather_of(0, 0), steady)])])
+  expect svg_of([(weather_of(0, 0), heard(1, 59m))]).count("<circle")
+    == svg_of([(weather_of(0, 0), heard(1, 1h))]).count("<circle") + 1
 }
 
 test "a rate that's on a threshold gets the darker shade" {
@@ -63,6 +56,6 @@ test "a rate that's on a threshold gets the darker shade" {
 }
 
 test "a rate is written in white on a dark cell, and in ink on a pale one" {
-  page = Page(svg_of([(0, 0, heard(100, 1h)), (1, 0, heard(1, 2h))]))
+  page = Page(svg_of([(weather_of(0, 0), heard(100, 1h)), (weather_of(1, 0), heard(1, 2h))]))
   expect page.label("100").has("fill", "white") and page.label("0.5").has("fill", ink)
 }

@@ -1,19 +1,12 @@
-import ./grid { Steps }
-import ./weather { Conditions, Measure }
+import ./sample_grid { square_grid, weather_of }
 
 type Level = Int where 0 <= it <= 3
 data Entry { wind: Level, temperature: Level, passes: u8, energy: u8 }
 
-// Makes a grid of four cells by four, on which an edge's number is also its value.
-fn grid_of(entries: [Entry]) -> Grid {
-  corners = [Conditions { wind: 0, temperature: 0 }, Conditions { wind: 3, temperature: 3 }]
-  var totals = Grid.covering(corners, Steps { wind: 1, temperature: 1 }) else panic("has corners")
-  for entry in entries {
-    conditions = Conditions { wind: Measure(entry.wind), temperature: Measure(entry.temperature) }
-    totals.add(conditions, Cell { passes: entry.passes, energy: entry.energy })
-  }
-
-  totals
+fn four_by_four(entries: [Entry]) -> Grid {
+  square_grid(4, entries.map(each => {
+    (weather_of(each.wind, each.temperature), Cell { passes: each.passes, energy: each.energy })
+  }))
 }
 
 fn plan_of(wind_edge: Size, temperature_edge: Size, covered: Size, lost: Energy) -> Plan {
@@ -21,7 +14,7 @@ fn plan_of(wind_edge: Size, temperature_edge: Size, covered: Size, lost: Energy)
 }
 
 test "the limits widen the cheap way, and only when the target needs it" {
-  totals = grid_of([
+  totals = four_by_four([
     Entry { wind: 0, temperature: 3, passes: 8, energy: 1 },
     Entry { wind: 0, temperature: 0, passes: 1, energy: 2 },
     Entry { wind: 1, temperature: 3, passes: 1, energy: 50 },
@@ -32,7 +25,7 @@ test "the limits widen the cheap way, and only when the target needs it" {
 }
 
 test "passes that cost nothing more are covered too" {
-  totals = grid_of([
+  totals = four_by_four([
     Entry { wind: 0, temperature: 3, passes: 9, energy: 0 },
     Entry { wind: 1, temperature: 2, passes: 1, energy: 0 },
   ])
@@ -40,14 +33,14 @@ test "passes that cost nothing more are covered too" {
 }
 
 test "with no passes, nothing is paused" {
-  expect cheapest(grid_of([]), 100) == plan_of(0, 4, covered: 0, lost: 0)
+  expect cheapest(four_by_four([]), 100) == plan_of(0, 4, covered: 0, lost: 0)
 }
 
 test "the curve rises, goes through the chosen plan, and has no plan above it" (
   entries: List<Entry>,
   target: Target,
 ) {
-  totals = grid_of(entries)
+  totals = four_by_four(entries)
   best = frontier(totals)
   expect best.has(cheapest(totals, target))
   for at in 1..best.size {

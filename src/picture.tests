@@ -2,6 +2,7 @@ import ./drawing { Frame }
 import ./findings { CropWind }
 import ./grid { Cell, Grid, Steps }
 import ./pausing { Target }
+import ./sample_grid { grid_of }
 import ./survey { Tally }
 import ./viewer { Page, coincide, is_near, legend_shades, microjoules_in_unit, number_in, place_on }
 import ./weather { Conditions, Measure }
@@ -14,19 +15,17 @@ test "any totals can be drawn, however lopsided" (
   target: Target,
 ) {
   entries = others + [first]
-  var totals = Grid.covering(entries.map(each => each.conditions), Steps {
-    wind: 7.5,
-    temperature: 20,
-  }) else panic("there's an entry")
+  amounts = entries.map(each => {
+    cell = Cell {
+      passes: each.passes,
+      listening_micros: each.listening_micros,
+      energy: each.energy,
+    }
 
-  for entry in entries {
-    totals.add(entry.conditions, Cell {
-      passes: entry.passes,
-      listening_micros: entry.listening_micros,
-      energy: entry.energy,
-    })
-  }
+    (each.conditions, cell)
+  })
 
+  totals = grid_of(amounts, Steps { wind: 7.5, temperature: 20 })
   svg = draw(Findings(Tally { grid: totals }, target))
   has_passes = entries.any(each => each.passes > 0)
   expect svg.contains("id='paused'") == has_passes and svg.contains("id='chosen'") == has_passes

@@ -1,8 +1,7 @@
 import ./helpers { minute, minutes, reading_at }
+import ./sample_grid { kwh, whole_steps }
 import ./schedule { Span }
 import ./weather { Measure, Reading }
-
-const whole_steps = Steps { wind: 1, temperature: 1 }
 
 fn detector_of(runs: [Span], pass_minutes: [Int]) -> Detector {
   Detector { name: "mast", passes: pass_minutes.map(minute), running: Schedule(runs) }
@@ -66,7 +65,7 @@ fn model_cell(
     listening = detectors.filter(each => each.is_on(now))
     cell.passes += listening.sum(each => each.passes.count(pass => pass == now))
     cell.listening_micros += listening.size * 60_000_000
-    if not listening.is_empty() { cell.energy += wind * 3_600_000_000_000 }
+    if not listening.is_empty() { cell.energy += kwh(wind) }
   }
 
   cell

@@ -1,23 +1,23 @@
-import ./grid { Cell, Steps }
+import ./grid { Cell }
 import ./pausing { Limits }
-import ./weather { Conditions, Measure }
+import ./sample_grid { square_grid, weather_of }
+import ./weather { Conditions }
 
 // With so few values, ties are common.
 type Level = Int where 0 <= it <= 1
 type Few = Int where 0 <= it <= 2
 data Entry { month: Few, wind: Level = 0, temperature: Level = 1, passes: Size, energy: Size }
 
-// Makes three months of two cells by two, on which an edge's number is also its value.
-fn months_of(entries: [Entry]) -> List<Grid> {
-  corners = [Conditions { wind: 0, temperature: 0 }, Conditions { wind: 1, temperature: 1 }]
-  empty = Grid.covering(corners, Steps { wind: 1, temperature: 1 }) else panic("has corners")
-  var months = List.filled(3, empty)
-  for entry in entries {
-    conditions = Conditions { wind: Measure(entry.wind), temperature: Measure(entry.temperature) }
-    months[entry.month].add(conditions, Cell { passes: entry.passes, energy: entry.energy })
-  }
+fn Entry.amount(self) -> (Conditions, Cell) {
+  (weather_of(@wind, @temperature), Cell { passes: @passes, energy: @energy })
+}
 
-  months
+// Makes three months of two cells by two.
+fn months_of(entries: [Entry]) -> List<Grid> {
+  List.filled_by(3, month => {
+    own = entries.filter(each => each.month == month)
+    square_grid(2, own.map(each => each.amount()))
+  })
 }
 
 fn edges_for(entries: [Entry], target: Target, floor: Floor = 0) -> List<(Int, Int)> {
