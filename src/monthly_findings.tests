@@ -1,8 +1,9 @@
-import ./sample_year { Night, findings_of }
+import ./sample_grid { Spell }
+import ./sample_year { findings_of }
 
 test "a whole year has a line for each month, and none for those not monitored" {
-  nights = calendar.months.map(month => Night { month, passes: u16(100 * month), kwh: 1200 })
-  lines = findings_of(nights, target: 20).summary().lines().map(line => Text(line))
+  spells = calendar.months.map(month => Spell { month, passes: u16(100 * month), kwh: 1200 })
+  lines = findings_of(spells, target: 20).summary().lines().map(line => Text(line))
   expect lines.size == 15
   expect lines[1..3] == ["January: no pause (0 passes).", "February: no pause (100 passes)."]
   expect lines[12..] == [
@@ -13,44 +14,44 @@ test "a whole year has a line for each month, and none for those not monitored" 
 }
 
 test "a month's coverage is rounded down" {
-  nights = [Night { month: 4, passes: 2 }, Night { month: 4, wind: 8, passes: 1 }]
-  expect findings_of(nights, target: 50).coverage_and_cost(4) == "66.6% of 3 passes, 10 kWh"
+  spells = [Spell { month: 4, passes: 2 }, Spell { month: 4, wind: 8, passes: 1 }]
+  expect findings_of(spells, target: 50).coverage_and_cost(4) == "66.6% of 3 passes, 10 kWh"
 }
 
 test "with no matched passes, the summary is the whole survey's" {
-  found = findings_of([Night { month: 4, passes: 0 }], floor: 50)
+  found = findings_of([Spell { month: 4, passes: 0 }], floor: 50)
   expect found.summary() == found.whole.summary()
 }
 
 test "the curve has the schedules for the whole-number targets and the given one, once each" {
-  nights = [
-    Night { month: 0, passes: 500, kwh: 1 },
-    Night { month: 1, passes: 5, kwh: 2 },
-    Night { month: 2, passes: 495, kwh: 100 },
+  spells = [
+    Spell { month: 0, passes: 500, kwh: 1 },
+    Spell { month: 1, passes: 5, kwh: 2 },
+    Spell { month: 2, passes: 495, kwh: 100 },
   ]
 
-  expect findings_of(nights).curve.map(year => year.covered) == [500, 995, 1000]
-  expect findings_of(nights, target: 50.5).curve.map(year => year.covered) == [500, 505, 995, 1000]
-  expect findings_of(nights, floor: 0.1).curve.map(year => year.covered) == [1000]
+  expect findings_of(spells).curve.map(year => year.covered) == [500, 995, 1000]
+  expect findings_of(spells, target: 50.5).curve.map(year => year.covered) == [500, 505, 995, 1000]
+  expect findings_of(spells, floor: 0.1).curve.map(year => year.covered) == [1000]
 }
 
 test "the curve runs from a target of 1% to one of 100%" {
   // Some of these add up to any number from 1 to 100.
   counts: [u16; 7] = [1, 2, 4, 8, 16, 32, 37]
-  nights = List.filled_by(7, month => Night { month, passes: counts[month], kwh: counts[month] })
-  expect findings_of(nights).curve.map(year => Int(year.covered))
+  spells = List.filled_by(7, month => Spell { month, passes: counts[month], kwh: counts[month] })
+  expect findings_of(spells).curve.map(year => Int(year.covered))
     == List.filled_by(100, at => at + 1)
 }
 
 test "what's cropped off gets one last line, for all the months together" {
-  nights = [
-    Night { month: 4, wind: 5, passes: 7 },
-    Night { month: 4, wind: 6, passes: 1000 },
-    Night { month: 5, wind: 11, passes: 234, minutes: 20, kwh: 20 },
+  spells = [
+    Spell { month: 4, wind: 5, passes: 7 },
+    Spell { month: 4, wind: 6, passes: 1000 },
+    Spell { month: 5, wind: 11, passes: 234, minutes: 20, kwh: 20 },
   ]
 
   // The target is low, so that the limits stay below the crop.
-  (plain, cropped) = (findings_of(nights, target: 0.5), findings_of(nights, target: 0.5, crop: 4.5))
+  (plain, cropped) = (findings_of(spells, target: 0.5), findings_of(spells, target: 0.5, crop: 4.5))
   line = "Not drawn: 1,234 passes in 10.3 h of listening, at 6 m/s or more."
   expect cropped.summary() == "{plain.summary()}\n{line}"
   expect cropped.whole.summary() == "{plain.whole.summary()}\n{line}"

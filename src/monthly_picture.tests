@@ -1,14 +1,15 @@
 import ./findings { CropWind }
 import ./pausing { Target }
-import ./sample_year { Night, findings_of }
+import ./sample_grid { Spell }
+import ./sample_year { findings_of }
 import ./viewer { Chart, Element, Page, coincide, is_inside, is_near, legend_shades, place_on }
 import ./year_plan { Floor }
 
-type Nights = List<Night> where 1 <= it.size <= 8
-data Sample { nights: Nights, target: Target, floor: Floor? }
+type Spells = List<Spell> where 1 <= it.size <= 8
+data Sample { spells: Spells, target: Target, floor: Floor? }
 
 fn Sample.findings(self, crop: CropWind? = none) -> MonthlyFindings {
-  findings_of(@nights, @target, @floor else 0, crop)
+  findings_of(@spells, @target, @floor else 0, crop)
 }
 
 fn heading_of(page: Page, month: Month) -> Element? {
@@ -42,8 +43,8 @@ fn expect_own_months(sample: Sample, found: MonthlyFindings) {
   shades = legend_shades(page)
   (winds, temperatures) = (found.drawn_winds, found.whole.tally.grid.temperatures)
   for month in calendar.months {
-    nights = sample.nights.filter(each => each.month == month)
-    expect (heading_of(page, month) is none) == nights.is_empty()
+    spells = sample.spells.filter(each => each.month == month)
+    expect (heading_of(page, month) is none) == spells.is_empty()
     map = map_of(page, month) else continue
     warmest = temperatures.edge(temperatures.bands)
     expect coincide(
@@ -55,7 +56,7 @@ fn expect_own_months(sample: Sample, found: MonthlyFindings) {
         (calm, windy) = (winds.edge(column), winds.edge(column + 1))
         (cold, warm) = (temperatures.edge(row), temperatures.edge(row + 1))
         place = place_on(map, calm, windy, cold, warm)
-        own = nights.filter(each => {
+        own = spells.filter(each => {
           seen = each.conditions()
           calm <= seen.wind < windy and cold <= seen.temperature < warm
         })
@@ -103,9 +104,9 @@ fn words_above(page: Page, month: Month) -> List<Text> {
 }
 
 const summer = [
-  Night { month: 5, passes: 0 },
-  Night { month: 6, passes: 900, minutes: 60 },
-  Night { month: 7, passes: 1 },
+  Spell { month: 5, passes: 0 },
+  Spell { month: 6, passes: 900, minutes: 60 },
+  Spell { month: 7, passes: 1 },
 ]
 
 test "a map is headed by its month's name, limits, coverage and cost, and has its own hover text" {
@@ -137,7 +138,7 @@ test "the picture shows the summary's other lines" {
 }
 
 test "with no matched passes, the maps have just their names, and there's no curve" {
-  found = findings_of([Night { month: 2, passes: 0 }, Night { month: 3, passes: 0 }])
+  found = findings_of([Spell { month: 2, passes: 0 }, Spell { month: 3, passes: 0 }])
   page = Page(draw(found))
   expect words_above(page, 2) == ["March"] and words_above(page, 3) == ["April"]
   expect page.all("path").is_empty() and not page.has_dot_in(page.chart(curve_heading).frame)
@@ -181,8 +182,8 @@ test "from one month to twelve, no labels or charts overlap or leave the page" {
   months = calendar.months[..each(1..=12)]
   target: Target = each(0.1, 100)
   crop: CropWind? = each(none, 2)
-  nights = months.map(month => Night { month, wind: month, passes: 60_000, kwh: 65_000 })
-  page = Page(draw(findings_of(nights, target, floor: 50, crop: crop)))
+  spells = months.map(month => Spell { month, wind: month, passes: 60_000, kwh: 65_000 })
+  page = Page(draw(findings_of(spells, target, floor: 50, crop: crop)))
   maps = months.filter_map(month => map_of(page, month)).map(map => map.frame)
 
   // The rates that are written in the cells are the only labels inside a chart.
@@ -199,24 +200,24 @@ test "from one month to twelve, no labels or charts overlap or leave the page" {
 }
 
 test "a month that's all cropped off keeps its map, and still sets the scale" {
-  nights = summer[..] + [Night { month: 10, wind: 11, passes: 9000, minutes: 60, kwh: 500 }]
-  page = Page(draw(findings_of(nights, target: 5, crop: 5)))
+  spells = summer[..] + [Spell { month: 10, wind: 11, passes: 9000, minutes: 60, kwh: 500 }]
+  page = Page(draw(findings_of(spells, target: 5, crop: 5)))
   map = map_of(page, 10) else panic("it was monitored")
   expect coincide(map.frame, place_on(map, 0, 6, 10, 15))
   expect page.paint.count(((frame, _)) => viewer.overlap(frame, map.frame)) == 1
   expect not page.all("title").any(each => each.text.starts_with("10 to 12 m/s"))
   [outline] = page.outlines() else panic("only July pauses")
   expect not viewer.overlap(outline, map.frame)
-  expect legend_shades(page) == legend_shades(Page(draw(findings_of(nights))))
+  expect legend_shades(page) == legend_shades(Page(draw(findings_of(spells))))
 }
 
 test "the months' limits set the maps' end, whether one pair's would be higher or lower" {
-  // A dear night in June steers one pair away from the month that's cheapest to pause in.
+  // A dear spell in June steers one pair away from the month that's cheapest to pause in.
   (dear, july_kwh, one_pair, end) = each((4, 20, 8, 4), (6, 5, 4, 8))
-  may = Night { month: 4, wind: 3, temperature: 0, passes: 1 }
-  july = Night { month: 6, wind: 7, temperature: 10, passes: 1, kwh: u16(july_kwh) }
-  june = Night { ..if dear == may.month { may } else { july }, month: 5, passes: 0, kwh: 500 }
-  found = findings_of([may, june, july, Night { ..june, wind: 11 }], target: 50, crop: 1)
+  may = Spell { month: 4, wind: 3, temperature: 0, passes: 1 }
+  july = Spell { month: 6, wind: 7, temperature: 10, passes: 1, kwh: u16(july_kwh) }
+  june = Spell { ..if dear == may.month { may } else { july }, month: 5, passes: 0, kwh: 500 }
+  found = findings_of([may, june, july, Spell { ..june, wind: 11 }], target: 50, crop: 1)
   expect found.whole.advice().contains("below {one_pair} m/s")
   expect found.summary().ends_with("at {end} m/s or more.")
 
@@ -230,8 +231,8 @@ test "the months' limits set the maps' end, whether one pair's would be higher o
 
 test "the line for what's not drawn is clear of the rest, with or without passes" {
   passes: u16 = each(0, 2)
-  nights = [Night { month: 2, passes }, Night { month: 2, wind: 0, passes: 9 * passes }]
-  page = Page(draw(findings_of(nights, crop: 2)))
+  spells = [Spell { month: 2, passes }, Spell { month: 2, wind: 0, passes: 9 * passes }]
+  page = Page(draw(findings_of(spells, crop: 2)))
   expect page.shows_clearly("Not drawn: {passes} passes in 10 h of listening, at 2 m/s or more.")
-  expect draw(findings_of(nights, crop: 2.001)) == draw(findings_of(nights))
+  expect draw(findings_of(spells, crop: 2.001)) == draw(findings_of(spells))
 }

@@ -1,8 +1,8 @@
 import ./drawing { Frame }
 import ./findings { CropWind }
-import ./grid { Cell, Grid, Steps }
+import ./grid { Cell, Steps }
 import ./pausing { Target }
-import ./sample_grid { grid_of }
+import ./sample_grid { Spell, grid_of, grid_of_spells }
 import ./survey { Tally }
 import ./viewer { Page, coincide, is_near, legend_shades, microjoules_in_unit, number_in, place_on }
 import ./weather { Conditions, Measure }
@@ -39,39 +39,13 @@ table Fineness | step: Measure {
   coarse       | 5
 }
 
-type WholeWind = Int where 0 <= it <= 12
-type WholeTemperature = Int where -7 <= it <= 7
-type Minutes = Int where 1 <= it <= 2000
-
-data Spell {
-  wind: WholeWind,
-  temperature: WholeTemperature,
-  passes: u8,
-  minutes: Minutes,
-  kwh: u16,
-}
-
 type Spells = List<Spell> where 1 <= it.size <= 12
 type Crop = CropWind where it <= 15
 data Sample { spells: Spells, wind: Fineness, temperature: Fineness, target: Target }
 
-fn Spell.conditions(self) -> Conditions {
-  Conditions { wind: Measure(@wind), temperature: Measure(@temperature) + 0.5 }
-}
-
 fn Sample.findings(self, crop: CropWind? = none) -> Findings {
   steps = Steps { wind: @wind.step, temperature: @temperature.step }
-  var totals =
-    Grid.covering(@spells.map(each => each.conditions()), steps) else panic("there's a spell")
-  for spell in @spells {
-    totals.add(spell.conditions(), Cell {
-      passes: spell.passes,
-      listening_micros: spell.minutes * 60_000_000,
-      energy: Int(spell.kwh) * 3_600_000_000_000,
-    })
-  }
-
-  Findings(Tally { grid: totals }, @target, crop)
+  Findings(Tally { grid: grid_of_spells(@spells, steps) }, @target, crop)
 }
 
 const map_heading = "Passes per listening hour"
@@ -148,15 +122,15 @@ fn stands_for(text: Str, value: F64) -> Bool {
   (number_in(text) - value).abs() <= 0.501 / 10.0.powi(places)
 }
 
-const one_night = Sample {
-  spells: [Spell { wind: 3, temperature: 5, passes: 30, minutes: 120, kwh: 40 }],
+const one_spell = Sample {
+  spells: [Spell { wind: 3, temperature: 5.5, passes: 30, minutes: 120, kwh: 40 }],
   wind: :medium,
   temperature: :medium,
   target: 90,
 }
 
 test "what was never monitored is filled with a pattern that has visible stripes" {
-  page = Page(draw(one_night.findings()))
+  page = Page(draw(one_spell.findings()))
   fill = page.fill_of(page.swatch("Never monitored").frame()) else panic("it has no fill")
   id = fill.trim_prefix("url(#").trim_suffix(")")
   expect page.elements.filter(each => each.has("id", id)).map(each => each.name) == ["pattern"]
@@ -171,7 +145,7 @@ test "what was never monitored is filled with a pattern that has visible stripes
 }
 
 test "the legend has a dot for brief cells, and a rate for each shade" {
-  page = Page(draw(one_night.findings()))
+  page = Page(draw(one_spell.findings()))
   expect page.has_dot_in(page.swatch("Under 1 h of listening").frame())
   expect legend_shades(page).map(each => each.0) == [0, 0.2, 0.5, 1, 2, 5, 10]
 }
@@ -211,7 +185,7 @@ test "read against the axes, the curve shows each plan's coverage and cost" (sam
 }
 
 test "the picture shows each line of the summary" {
-  found = one_night.findings()
+  found = one_spell.findings()
   shown = Page(draw(found)).all("text").map(each => each.text)
   expect found.summary().lines().count(line => shown.has(line)) == 3
 }
@@ -280,8 +254,8 @@ fn cell_titles(page: Page) -> List<Text> {
 
 test "the outline is closed at the wind limit, whether the crop is below, at or above it" {
   // The wind limit is 4 m/s.
-  storm = Spell { ..one_night.spells[0], wind: 12, temperature: 0, passes: 0 }
-  sample = Sample { ..one_night, spells: one_night.spells + [storm] }
+  storm = Spell { ..one_spell.spells[0], wind: 12, temperature: 0.5, passes: 0 }
+  sample = Sample { ..one_spell, spells: one_spell.spells + [storm] }
   (crop, end) = each((2, 4), (3, 4), (4, 4), (6, 6))
   page = Page(draw(sample.findings(Measure(crop))))
   map = page.chart(map_heading)

@@ -1,4 +1,5 @@
 // Short ways to fill a grid in tests.
+import ./calendar { Month }
 import ./grid { Cell, Grid, Steps }
 import ./power { Energy }
 import ./weather { Conditions, Measure }
@@ -22,4 +23,30 @@ pub fn grid_of(amounts: [(Conditions, Cell)], steps: Steps = whole_steps) -> Gri
 pub fn square_grid(bands: Int, amounts: [(Conditions, Cell)]) -> Grid {
   corners = [0, bands - 1].map(level => (weather_of(level, level), Cell {}))
   grid_of(corners + amounts)
+}
+
+pub type WholeWind = Int where 0 <= it <= 12
+pub type MildTemperature = Measure where -7 <= it <= 11
+pub type Minutes = Int where 1 <= it <= 2000
+
+// A time of listening in one kind of weather.
+pub data Spell {
+  month: Month = 0,
+  wind: WholeWind = 3,
+  temperature: MildTemperature = 10,
+  passes: u16,
+  minutes: Minutes = 600,
+  kwh: u16 = 10,
+}
+
+pub fn Spell.conditions(self) -> Conditions {
+  Conditions { wind: Measure(@wind), temperature: Measure(@temperature) }
+}
+
+pub fn Spell.cell(self) -> Cell {
+  Cell { passes: @passes, listening_micros: (1m * @minutes).micros(), energy: kwh(@kwh) }
+}
+
+pub fn grid_of_spells(spells: [Spell], steps: Steps) -> Grid {
+  grid_of(spells.map(each => (each.conditions(), each.cell())), steps)
 }
