@@ -1,4 +1,5 @@
 import ./findings { CropWind }
+import ./map_checks { expect_cells, expect_outline }
 import ./pausing { Target }
 import ./sample_grid { Spell }
 import ./sample_year { findings_of }
@@ -38,41 +39,12 @@ test "every month's map is cropped alike, and the schedule and the curve stay" (
 
 fn expect_own_months(sample: Sample, found: MonthlyFindings) {
   page = Page(draw(found))
-  never_monitored = page.fill_of(page.swatch("Never monitored").frame())
-  no_bats = page.fill_of(page.swatch("Monitored, no bats").frame())
-  shades = legend_shades(page)
   (winds, temperatures) = (found.drawn_winds, found.whole.tally.grid.temperatures)
   for month in calendar.months {
     spells = sample.spells.filter(each => each.month == month)
     expect (heading_of(page, month) is none) == spells.is_empty()
     map = map_of(page, month) else continue
-    warmest = temperatures.edge(temperatures.bands)
-    expect coincide(
-      map.frame,
-      place_on(map, 0, winds.edge(winds.bands), temperatures.edge(0), warmest),
-    )
-    for column in 0..winds.bands {
-      for row in 0..temperatures.bands {
-        (calm, windy) = (winds.edge(column), winds.edge(column + 1))
-        (cold, warm) = (temperatures.edge(row), temperatures.edge(row + 1))
-        place = place_on(map, calm, windy, cold, warm)
-        own = spells.filter(each => {
-          seen = each.conditions()
-          calm <= seen.wind < windy and cold <= seen.temperature < warm
-        })
-
-        if own.is_empty() {
-          expect page.fill_of(place) == never_monitored
-          continue
-        }
-
-        minutes = own.sum(each => Int(each.minutes))
-        rate = F64(60 * own.sum(each => Int(each.passes))) / F64(minutes)
-        shade = shades.last_where(each => each.0 <= rate) else panic("the first is from 0")
-        expect page.fill_of(place) == if rate == 0 { no_bats } else { shade.1 }
-        expect page.has_dot_in(place) == (minutes < 60)
-      }
-    }
+    expect_cells(page, map, spells, winds, temperatures)
   }
 }
 
@@ -82,19 +54,12 @@ test "read against its axes, each month that pauses has its own outline" (
 ) {
   found = each(sample.findings(), sample.findings(crop))
   page = Page(draw(found))
-  key = page.swatch("Blades paused")
-  color = key.attributes.get("stroke") else panic("the key has no outline")
-  outlines = page.all("rect").filter(each => each.has("stroke", color) and each != key)
+  outlines = page.outlines()
   paused = calendar.months.filter(month => found.chosen.plans[month].covered > 0)
   expect outlines.size == paused.size
   for at, month in paused {
     map = map_of(page, month) else panic("it was monitored")
-    (totals, limits) = (found.whole.tally.grid, found.chosen.plans[month].limits)
-    wind = totals.winds.edge(limits.wind_edge)
-    temperature = totals.temperatures.edge(limits.temperature_edge)
-    warmest = totals.temperatures.edge(totals.temperatures.bands)
-    expect coincide(outlines[at].frame(), place_on(map, 0, wind, temperature, warmest))
-    expect outlines[at].frame().right() <= map.frame.right()
+    expect_outline(outlines[at], map, found.whole.tally.grid, found.chosen.plans[month].limits)
   }
 }
 

@@ -1,6 +1,7 @@
 import ./drawing { Frame }
 import ./findings { CropWind }
 import ./grid { Cell, Steps }
+import ./map_checks { expect_cells, expect_outline }
 import ./pausing { Target }
 import ./sample_grid { Spell, grid_of, grid_of_spells }
 import ./survey { Tally }
@@ -57,18 +58,13 @@ test "read against the axes, the outline shows the chosen limits" (sample: Sampl
   expect (map.across.name, map.up.name) == ("Wind speed (m/s)", "Temperature (°C)")
   expect map.across.is_even() and map.up.is_even()
 
-  key = page.swatch("Blades paused")
-  color = key.attributes.get("stroke") else panic("the key has no outline")
-  outlines = page.all("rect").filter(each => each.has("stroke", color) and each != key)
+  outlines = page.outlines()
   expect outlines.size == if found.total.passes > 0 { 1 } else { 0 }
   for outline in outlines {
     (totals, limits) = (found.tally.grid, found.chosen.limits)
+    expect_outline(outline, map, totals, limits)
     wind = totals.winds.edge(limits.wind_edge)
     temperature = totals.temperatures.edge(limits.temperature_edge)
-    warmest = totals.temperatures.edge(totals.temperatures.bands)
-    expect coincide(outline.frame(), place_on(map, 0, wind, temperature, warmest))
-    expect outline.frame().right() <= map.frame.right()
-    expect outline.has("fill", "none") and outline.number("stroke-width") >= 1
     advice =
       "Pause when wind is below {F64(wind)} m/s and temperature is at least {F64(temperature)} °C."
     expect page.all("text").any(each => each.text == advice)
@@ -81,45 +77,8 @@ test "read against the axes and the legend, each cell shows its own activity" (s
 
 fn expect_own_activity(sample: Sample, found: Findings) {
   page = Page(draw(found))
-  map = page.chart(map_heading)
-  never_monitored = page.fill_of(page.swatch("Never monitored").frame())
-  no_bats = page.fill_of(page.swatch("Monitored, no bats").frame())
-  shades = legend_shades(page)
-  expect shades[0].0 == 0 and shades.map(each => each.0).is_sorted()
-  expect Set.of(shades.map(each => each.1) + [never_monitored, no_bats, none]).size
-    == shades.size + 3
-
-  (winds, temperatures) = (found.drawn_winds, found.tally.grid.temperatures)
-  for column in 0..winds.bands {
-    for row in 0..temperatures.bands {
-      (calm, windy) = (winds.edge(column), winds.edge(column + 1))
-      (cold, warm) = (temperatures.edge(row), temperatures.edge(row + 1))
-      place = place_on(map, calm, windy, cold, warm)
-      own = sample.spells.filter(each => {
-        seen = each.conditions()
-        calm <= seen.wind < windy and cold <= seen.temperature < warm
-      })
-
-      if own.is_empty() {
-        expect page.fill_of(place) == never_monitored
-        continue
-      }
-
-      minutes = own.sum(each => Int(each.minutes))
-      rate = F64(60 * own.sum(each => Int(each.passes))) / F64(minutes)
-      shade = shades.last_where(each => each.0 <= rate) else panic("the first is from 0")
-      expect page.fill_of(place) == if rate == 0 { no_bats } else { shade.1 }
-      expect page.has_dot_in(place) == (minutes < 60)
-      expect page.labels_in(place).all(each => stands_for(each.text, rate))
-    }
-  }
-}
-
-// Whether a number is right to the places that it shows.
-fn stands_for(text: Str, value: F64) -> Bool {
-  if text == "<.1" { return 0 < value < 0.1 }
-  places = (text.cut('.').1 else "").size
-  (number_in(text) - value).abs() <= 0.501 / 10.0.powi(places)
+  temperatures = found.tally.grid.temperatures
+  expect_cells(page, page.chart(map_heading), sample.spells, found.drawn_winds, temperatures)
 }
 
 const one_spell = Sample {

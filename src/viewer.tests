@@ -223,13 +223,14 @@ pub fn Page.shows_clearly(self, words: Str) -> Bool {
     and parts.count(part => overlap(part, space)) == 1
 }
 
-// Returns the closed outlines that have the color of the legend's.
+// Returns the rectangles that have the color of the legend's outline. Each has to be visible, and
+// to leave its inside clear.
 pub fn Page.outlines(self) -> List<Frame> {
   key = @swatch("Blades paused")
   color = key.attributes.get("stroke") else panic("the key has no outline")
-  @all("rect")
-    .filter(each => each.has("stroke", color) and each.has("fill", "none") and each != key)
-    .map(each => each.frame())
+  outlines = @all("rect").filter(each => each.has("stroke", color) and each != key)
+  expect outlines.all(each => each.has("fill", "none") and each.number("stroke-width") >= 1)
+  outlines.map(each => each.frame())
 }
 
 fn Element.is_circle_over(self, x: F64, y: F64) -> Bool {
