@@ -5,6 +5,7 @@ import ./findings { Findings }
 import ./monthly_findings { MonthlyFindings }
 import ./pausing { Plan, Target }
 import ./power { Energy }
+import ./formats
 
 data Point { covered: Size, lost: Energy, note: Text = "" }
 
@@ -27,14 +28,14 @@ fn Layout.position(self, point: Point) -> (F64, F64) {
 }
 
 fn Layout.describe(self, point: Point) -> Text {
-  "{findings.coverage(point.covered, @matched)} for {findings.energy(point.lost)}{point.note}"
+  "{formats.coverage(point.covered, @matched)} for {formats.energy(point.lost)}{point.note}"
 }
 
 fn Layout.energy_scale(self) -> Scale {
   (unit, step) = if @step_kwh < 1000 { ("kWh", @step_kwh) } else { ("MWh", @step_kwh / 1000) }
   ticks = List.filled_by(@steps + 1, at => Tick {
     share: F64(at) / F64(@steps),
-    text: findings.rounded(step * F64(at)),
+    text: formats.rounded(step * F64(at)),
   })
 
   Scale { name: "Lost energy ({unit})", ticks }
@@ -115,7 +116,7 @@ type Placement = inside | beside
 
 fn target_line(plot: Frame, target: Target, placement: Placement) -> Html {
   share = F64(target) / 100
-  (y, words) = (plot.y(share), "Target {findings.percent(target)}")
+  (y, words) = (plot.y(share), "Target {formats.percent(target)}")
   caption = match placement {
     :inside => label(plot.right() - 6, if share > 0.5 { y + 20 } else { y - 6 }, words, :end)
     :beside => label(plot.right() + 12, y + 4, words)

@@ -6,6 +6,7 @@ import ./power { Energy }
 import ./schedule { Span }
 import ./survey { Survey, Tally }
 import ./weather { Measure, Period }
+import ./formats { coverage, energy, pass_count, percent, rounded }
 
 pub type CropWind = Measure where 0.1 <= it <= 120, "must be from 0.1 to 120"
 
@@ -76,11 +77,6 @@ pub fn Findings.describe(self, limits: pausing.Limits) -> Text {
   wind = weather.show(@tally.grid.winds.edge(limits.wind_edge))
   temperature = weather.show(@tally.grid.temperatures.edge(limits.temperature_edge))
   "wind is below {wind} m/s and temperature is at least {temperature} °C"
-}
-
-// This rounds down, so that coverage is never overstated.
-pub fn coverage(covered: Size, passes: Size) -> Text {
-  percent(Percent.from_ratio(100 * covered, passes, :down) else panic("there are matched passes"))
 }
 
 pub fn Findings.outcome(self) -> Text? {
@@ -218,24 +214,3 @@ fn hours(spans: [Span]) -> Text {
 }
 
 fn first_day(spans: [Span]) -> time.Date { time.date(spans[0].start) }
-
-pub fn pass_count(count: Int) -> Text {
-  if count == 1 { "1 pass" } else { "{count.with_commas()} passes" }
-}
-
-pub fn percent(share: Percent) -> Text { "{share.text().without_trailing_zeros()}%" }
-
-pub fn energy(amount: Energy) -> Text {
-  kilowatt_hours = power.kilowatt_hours(amount)
-  if kilowatt_hours < 1000 {
-    "{rounded(kilowatt_hours)} kWh"
-  } else {
-    "{rounded(kilowatt_hours / 1000)} MWh"
-  }
-}
-
-// Keeps three significant digits or the whole part, so that a small amount never reads as 0.
-pub fn rounded(value: F64) -> Text {
-  places = (2 - value.log10().floor()).to_int_clamped(0, 15)
-  value.to_fixed(places).without_trailing_zeros().with_commas()
-}

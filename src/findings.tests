@@ -1,15 +1,8 @@
 import time
 import ./helpers { minute, reading_at }
-import ./sample_grid { kwh, whole_steps }
+import ./sample_grid { whole_steps }
 import ./schedule { Span }
 import ./weather { Measure, Reading, Timeline }
-
-test "amounts are rounded to what a reader needs" {
-  expect [0.0, 0.00012345, 1.5, 12.34, 99.99, 12345.6].map(rounded)
-    == ["0", "0.000123", "1.5", "12.3", "100", "12,346"]
-  expect energy(kwh(1)) == "1 kWh"
-  expect energy(kwh(2500)) == "2.5 MWh"
-}
 
 type Name = a | b | c
 type Tick = Int where 0 <= it <= 20

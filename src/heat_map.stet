@@ -5,6 +5,7 @@ import ./findings { Findings }
 import ./grid { Activity, Axis, Cell, Grid }
 import ./pausing { Limits }
 import ./weather
+import ./formats
 
 // Where the whole survey's map goes. Each month's is the same size.
 pub const whole_plot = Frame { left: 80, top: 150, width: 690, height: 420 }
@@ -125,7 +126,7 @@ fn Layout.draw_cell(self, totals: Grid, column: Int, row: Int, palette: Palette)
 
   if is_brief(cell) { svg.add(corner_mark(frame, mark_color)) }
   tooltip = "{band(totals.winds, column)} m/s, {band(totals.temperatures, row)} °C: "
-    + "{findings.pass_count(cell.passes)} in {findings.rounded(cell.hours())} h"
+    + "{formats.pass_count(cell.passes)} in {formats.rounded(cell.hours())} h"
   "<g><title>{tooltip}</title>{svg}</g>\n"
 }
 
@@ -183,7 +184,7 @@ pub fn legend(palette: Palette, top: F64) -> Html {
   for shade, fill in shades {
     frame = swatch(top, 36 * F64(shade), width: 36)
     svg.add(frame.filled(fill))
-    threshold: Text = if shade == 0 { ">0" } else { findings.rounded(palette.threshold(shade)) }
+    threshold: Text = if shade == 0 { ">0" } else { formats.rounded(palette.threshold(shade)) }
     svg.add(label(frame.left, frame.bottom() + 14, threshold, :middle, 11))
     if shade == shades.size - 1 { svg.add(caption(frame, "Passes per hour")) }
   }

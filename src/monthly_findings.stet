@@ -1,10 +1,11 @@
 // What a survey shows month by month, and the words for it.
 import ./calendar { Month }
-import ./findings { CropWind, Findings, energy, pass_count }
+import ./findings { CropWind, Findings }
 import ./grid { Axis, Grid }
 import ./pausing { Percent, Target }
 import ./survey { Tally }
 import ./year_plan { Floor, Shortlist, YearPlan }
+import ./formats { coverage, energy, pass_count }
 
 pub data MonthlyFindings {
   whole: Findings,     // with one pair of limits for all months
@@ -66,7 +67,7 @@ pub fn MonthlyFindings.advice(self, month: Month) -> Text {
 
 pub fn MonthlyFindings.coverage_and_cost(self, month: Month) -> Text {
   (plan, passes) = (@chosen.plans[month], @months[month].total().passes)
-  share: Text = if passes == 0 { "" } else { "{findings.coverage(plan.covered, passes)} of " }
+  share: Text = if passes == 0 { "" } else { "{coverage(plan.covered, passes)} of " }
   "{share}{pass_count(passes)}, {energy(plan.lost)}"
 }
 

@@ -5,6 +5,7 @@ import ./sample_grid { Spell }
 import ./sample_year { findings_of }
 import ./viewer { Chart, Element, Page, coincide, is_inside, is_near, legend_shades, place_on }
 import ./year_plan { Floor }
+import ./formats
 
 type Spells = List<Spell> where 1 <= it.size <= 8
 data Sample { spells: Spells, target: Target, floor: Floor? }
@@ -132,7 +133,7 @@ test "read against the axes, the curve shows each schedule's coverage and cost" 
     draw(found),
     marks,
     (found.curve + [found.chosen]).map(
-      year => "{findings.coverage(year.covered, matched)} for {findings.energy(year.lost)}"
+      year => "{formats.coverage(year.covered, matched)} for {formats.energy(year.lost)}"
     ),
   )
 }

@@ -7,6 +7,7 @@ import ./sample_grid { Spell, grid_of, grid_of_spells }
 import ./survey { Tally }
 import ./viewer { Page, coincide, is_near, legend_shades, microjoules_in_unit, number_in, place_on }
 import ./weather { Conditions, Measure }
+import ./formats
 
 data Entry { conditions: Conditions, passes: u32, listening_micros: u64, energy: u64 }
 
@@ -132,7 +133,7 @@ test "read against the axes, the curve shows each plan's coverage and cost" (sam
     draw(found),
     marks,
     (best + [found.chosen]).map(
-      plan => "{findings.coverage(plan.covered, found.total.passes)} for {findings.energy(plan.lost)}"
+      plan => "{formats.coverage(plan.covered, found.total.passes)} for {formats.energy(plan.lost)}"
         + ": pause when {found.describe(plan.limits)}"
     ),
   )
@@ -200,8 +201,8 @@ test "a cropped map fills the same space with the cells below its end" (
     return
   }
 
-  passes = findings.pass_count(rest.sum(each => Int(each.passes)))
-  hours = findings.rounded(F64(rest.sum(each => Int(each.minutes))) / 60)
+  passes = formats.pass_count(rest.sum(each => Int(each.passes)))
+  hours = formats.rounded(F64(rest.sum(each => Int(each.minutes))) / 60)
   expect page.shows_clearly(
     "Not drawn: {passes} in {hours} h of listening, at {F64(end)} m/s or more."
   )
