@@ -4,6 +4,7 @@ import ./grid { Axis, Cell }
 import ./pausing { Percent, Plan, Target }
 import ./power { Energy }
 import ./schedule { Span }
+import ./stuck_wind
 import ./survey { Survey, Tally }
 import ./weather { Measure, Period }
 import ./formats { coverage, energy, pass_count, percent, rounded }
@@ -192,21 +193,11 @@ fn silence_warnings(given: Survey) -> List<Text> {
   found
 }
 
-const steady_wind_limit = 24h
-
 fn stuck_wind_warnings(monitored: [Period]) -> List<Text> {
-  var found = List<Text>()
-  for stretch in monitored.chunks_by(period => period.conditions.wind) {
-    times = stretch.map(period => period.span)
-    if schedule.total_micros(times) > steady_wind_limit.micros() {
-      found.push(
-        "the wind stays at {weather.show(stretch[0].conditions.wind)} m/s for {hours(times)} h "
-          + "of monitored time, from {first_day(times)}"
-      )
-    }
-  }
-
-  found
+  stuck_wind.stretches(monitored).map(stuck => {
+    "the wind stays at {weather.show(stuck.wind)} m/s for {hours(stuck.times)} h "
+      + "of monitored time, from {first_day(stuck.times)}"
+  })
 }
 
 fn hours(spans: [Span]) -> Text {
