@@ -1,12 +1,9 @@
 // What a survey shows, and the words for it.
-import time
 import ./grid { Axis, Cell }
 import ./pausing { Percent, Plan, Target }
 import ./power { Energy }
-import ./schedule { Span }
-import ./stuck_wind
-import ./survey { Survey, Tally }
-import ./weather { Measure, Period }
+import ./survey { Tally }
+import ./weather { Measure }
 import ./formats { coverage, energy, pass_count, percent, rounded }
 
 pub type CropWind = Measure where 0.1 <= it <= 120, "must be from 0.1 to 120"
@@ -129,79 +126,3 @@ pub fn Findings.summary(self) -> Text {
   if @not_drawn() is some(line) { lines.push(line) }
   lines.join("\n")
 }
-
-// Points out input that's allowed, but is often a mistake that would skew the limits. There's no
-// tally if there was no listening time.
-pub fn warnings(given: Survey, tally: Tally?) -> List<Text> {
-  var found = List<Text>()
-  for detector in given.detectors {
-    if not detector.passes.is_empty() and detector.running.spans.is_empty() {
-      found.push("detector \"{detector.name}\" has clicks but no running times")
-    }
-  }
-
-  for name in given.silent_detectors() {
-    found.push(
-      "detector \"{name}\" has running times but no clicks, so its hours count as having no bats"
-    )
-  }
-
-  monitored = given.monitored_weather()
-  start = given.turbine.start()
-  if given.turbine.lacks_low_end()
-      and monitored.any(period => period.conditions.wind < start.wind) {
-    found.push(
-      "the power curve starts at {weather.show(start.wind)} m/s with "
-        + "{start.power.text().without_trailing_zeros()} kW, so lighter winds count as no power"
-    )
-  }
-
-  cut_out = given.turbine.cut_out()
-  if monitored.any(period => period.conditions.wind > cut_out) {
-    found.push(
-      "the power curve ends at {weather.show(cut_out)} m/s, so stronger winds count as no power"
-    )
-  }
-
-  if given.weather.is_sparse {
-    found.push(
-      "most weather readings are further apart than --interval, so part of the time between them "
-        + "is left out"
-    )
-  }
-
-  found += silence_warnings(given) + stuck_wind_warnings(monitored)
-  if tally is some(counts) and counts.has_many_unmatched() {
-    found.push("more than 10% of passes are unmatched, so check the time zones, runs and weather")
-  }
-
-  found
-}
-
-fn silence_warnings(given: Survey) -> List<Text> {
-  var found = List<Text>()
-  quiet = given.detectors.filter(each => not each.long_silences.is_empty())
-  for detector in quiet.sorted_by(each => each.name) {
-    for silence in detector.long_silences {
-      ran = detector.running.during(silence)
-      found.push(
-        "detector \"{detector.name}\" ran for {hours(ran)} h without a click, from {first_day(ran)}"
-      )
-    }
-  }
-
-  found
-}
-
-fn stuck_wind_warnings(monitored: [Period]) -> List<Text> {
-  stuck_wind.stretches(monitored).map(stuck => {
-    "the wind stays at {weather.show(stuck.wind)} m/s for {hours(stuck.times)} h "
-      + "of monitored time, from {first_day(stuck.times)}"
-  })
-}
-
-fn hours(spans: [Span]) -> Text {
-  rounded(F64(schedule.total_micros(spans)) / F64(1h.micros()))
-}
-
-fn first_day(spans: [Span]) -> time.Date { time.date(spans[0].start) }

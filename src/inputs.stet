@@ -57,6 +57,13 @@ pub fn curve(text: Str) -> power.Curve {
   }
 }
 
+// What's kept of a file besides its contents.
+pub data Source { name: Text, first_row_to_span_lines: Size? }
+
+pub fn Source.new(name: Str, text: Str) -> Source {
+  Source { name, first_row_to_span_lines: first_row_to_span_lines(text) }
+}
+
 // Returns the line on which the first row with a line break in a cell begins. The text has to be
 // valid CSV, in which a line's quotes pair up unless a cell goes on past its end.
 pub fn first_row_to_span_lines(text: Str) -> Size? {

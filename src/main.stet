@@ -5,13 +5,14 @@ import system
 import ./calendar
 import ./findings { Findings }
 import ./grid
-import ./inputs
+import ./inputs { Source }
 import ./monthly_findings { MonthlyFindings }
 import ./monthly_picture
 import ./passes
 import ./pausing
 import ./picture
 import ./survey { Survey }
+import ./warnings
 import ./weather
 import ./year_plan
 
@@ -41,31 +42,20 @@ Options is cli.Cli { out as "-o --out" }
 // A run that can't go on, with the message for the user.
 data Failure { message: Text }
 
-fn load<T: Owned>(
-  file: cli.File,
-  edit warnings: List<Text>,
-  parse: fn(Str) -> T fails inputs.Invalid,
-) -> T {
+fn load<T: Owned>(file: cli.File, parse: fn(Str) -> T fails inputs.Invalid) -> (T, Source) {
   text = io.read_text(file.path())
   contents = parse(text) catch e { fail Failure { message: "{file.text()}: {e.message}" } }
-  if inputs.first_row_to_span_lines(text) is some(line) {
-    // One file may serve as several of the inputs.
-    warnings.push_unique(
-      "{file.text()}: line {line}: a quoted cell spans lines, so any rows inside it are left out"
-    )
-  }
-
-  contents
+  (contents, Source(file.text(), text))
 }
 
-fn load_survey(options: Options, edit warnings: List<Text>) -> Survey {
-  clicks = load(options.clicks, edit warnings, inputs.clicks)
-  runs = load(options.runs, edit warnings, inputs.runs)
-  Survey {
-    detectors: survey.detectors_from(clicks, runs, options.gap),
-    weather: load(options.weather, edit warnings, text => inputs.timeline(text, options.interval)),
-    turbine: load(options.power, edit warnings, inputs.curve),
-  }
+fn load_survey(options: Options) -> (Survey, List<Source>) {
+  (clicks, clicks_file) = load(options.clicks, inputs.clicks)
+  (runs, runs_file) = load(options.runs, inputs.runs)
+  detectors = survey.detectors_from(clicks, runs, options.gap)
+  (timeline, weather_file) = load(options.weather, text => inputs.timeline(text, options.interval))
+  (turbine, power_file) = load(options.power, inputs.curve)
+  given = Survey { detectors, weather: timeline, turbine }
+  (given, [clicks_file, runs_file, weather_file, power_file])
 }
 
 fn protect_inputs(options: Options) {
@@ -79,10 +69,9 @@ fn protect_inputs(options: Options) {
 
 fn run(options: Options) {
   protect_inputs(options)
-  var file_warnings = List<Text>()
-  given = load_survey(options, edit file_warnings)
+  (given, sources) = load_survey(options)
   tally = given.tally(grid.Steps { wind: options.wind_step, temperature: options.temperature_step })
-  for warning in findings.warnings(given, tally) + file_warnings {
+  for warning in warnings.all(given, tally, sources) {
     Log.line("batmap: warning: {system.unquoted_line(warning)}")
   }
 

@@ -148,7 +148,7 @@ test "each warning appears just when a plain model says so" (drawn: DrawnSurvey)
   }
 
   given = drawn.survey(pace)
-  actual = warnings(given, given.tally(whole_steps))
+  actual = all(given, given.tally(whole_steps), sources: [])
   expected = drawn.model_warnings(pace)
   expect actual.size == expected.size
   for index, start in expected { expect actual[index].starts_with(start) }
