@@ -2,10 +2,10 @@
 import markup
 import ./drawing { Frame, Scale, Tick, accent, bold, ink, label, line, muted, px }
 import ./findings { Findings }
+import ./formats
 import ./monthly_findings { MonthlyFindings }
 import ./pausing { Plan, Target }
 import ./power { Energy }
-import ./formats
 
 data Point { covered: Size, lost: Energy, note: Text = "" }
 

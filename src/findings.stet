@@ -1,68 +1,45 @@
 // What a survey shows, and the words for it.
-import ./grid { Axis, Cell }
-import ./pausing { Percent, Plan, Target }
+import ./cropping { Crop, CropWind }
+import ./formats { coverage, energy, pass_count, percent, rounded }
+import ./grid { Cell }
+import ./pausing { Plan, Target }
 import ./power { Energy }
 import ./survey { Tally }
-import ./weather { Measure }
-import ./formats { coverage, energy, pass_count, percent, rounded }
+import ./weather
 
-pub type CropWind = Measure where 0.1 <= it <= 120, "must be from 0.1 to 120"
+// The whole survey's totals, and the cheapest pair of limits for all of it.
+pub data Findings { tally: Tally, total: Cell, target: Target, chosen: Plan }
 
-pub data Findings {
-  tally: Tally,
-  total: Cell,
-  target: Target,
-  crop: CropWind?,
-  chosen: Plan,
-  drawn_winds: Axis,  // as much of the grid's wind axis as the map of these limits shows
-}
-
-pub fn Findings.new(take tally: Tally, target: Target, crop: CropWind? = none) -> Findings {
-  // What's reported comes from this tally, this target and this crop.
-  claim result.tally == old tally and result.target == target and result.crop == crop
+pub fn Findings.new(take tally: Tally, target: Target) -> Findings {
+  // What's reported comes from this tally and this target.
+  claim result.tally == old tally and result.target == target
   claim result.total.passes == result.tally.grid.passes()
   claim result.total.listening_micros == result.tally.grid.listening_micros()
   claim result.total.energy == result.tally.grid.energy()
   claim result.chosen.is_cheapest_for(target, result.tally.grid)
 
-  // No cell in which the blades pause is left off the map.
-  claim result.chosen.limits.wind_edge <= result.drawn_winds.bands
-  claim is_cropped(result.drawn_winds, result.tally.grid.winds, crop, [result.chosen])
-
   chosen = pausing.cheapest(tally.grid, target)
-  Findings {
-    total: tally.grid.total(),
-    target,
-    crop,
-    chosen,
-    drawn_winds: winds_to_draw(tally.grid.winds, crop, [chosen]),
-    tally,
-  }
+  Findings { total: tally.grid.total(), target, chosen, tally }
 }
 
-// Whether the maps keep the grid's edges, and have just those bands that start below the crop or
-// that one of the plans pauses in.
-pub spec fn is_cropped(drawn: Axis, winds: Axis, crop: CropWind?, plans: [Plan]) -> Bool {
-  drawn.bands <= winds.bands
-    and (every index: Int { drawn.edge_units(index) == winds.edge_units(index) })
-    and every band in 0..winds.bands {
-      (band >= drawn.bands)
-        == (crop is some(end)
-          and winds.edge_units(band) >= end.units
-          and every plan in plans { band >= plan.limits.wind_edge })
-    }
+// What's reported without --monthly. The crop isn't in Findings, since it depends on which limits
+// are outlined.
+pub data PairFindings { whole: Findings, crop: Crop }
+
+pub fn PairFindings.new(take whole: Findings, crop_wind: CropWind? = none) -> PairFindings {
+  claim result.whole == old whole
+
+  // No cell in which the blades pause is left off the map.
+  claim result.crop.has_bands_for(result.whole.tally.grid, crop_wind, [result.whole.chosen])
+
+  PairFindings { crop: Crop(whole.tally.grid, crop_wind, [whole.chosen]), whole }
 }
 
-pub fn winds_to_draw(winds: Axis, crop: CropWind?, plans: [Plan]) -> Axis {
-  claim is_cropped(result, winds, crop, plans)
-
-  end = crop else return winds
-  winds.cropped(end, kept: plans.map(plan => plan.limits.wind_edge).max() else 0)
-}
-
-pub proof fn cropping_keeps_the_plan(tally: Tally, target: Target, crop: CropWind) {
-  claim if Findings(tally, target) returns plain and Findings(tally, target, crop) returns cropped {
-    cropped.chosen == plain.chosen and cropped.total == plain.total
+// A crop changes nothing that was found, and the map always reaches the chosen wind limit.
+pub proof fn cropping_keeps_the_plan(tally: Tally, target: Target, crop_wind: CropWind?) {
+  claim if Findings(tally, target) returns plain
+      and PairFindings(plain, crop_wind) returns cropped {
+    cropped.whole == plain and plain.chosen.limits.wind_edge <= cropped.crop.winds.bands
   }
 }
 
@@ -95,34 +72,17 @@ pub fn Findings.accounting(self) -> Text {
     + "running times, {@tally.no_weather.with_commas()} without weather)."
 }
 
-spec fn Findings.drawn(self, winds: Axis, amount: fn(Cell) -> Int) -> Int {
-  @tally.grid.columns[..winds.bands].sum(column => column.sum(cell => amount(cell)))
+// Returns the summary's last line, or no line if nothing is left off.
+pub fn not_drawn(crop: Crop) -> List<Text> {
+  rest = crop.left_off else return []
+  [
+    "Not drawn: {pass_count(rest.passes)} in {rounded(rest.hours())} h of listening, "
+      + "at {weather.show(crop.winds.edge(crop.winds.bands))} m/s or more.",
+  ]
 }
 
-// The total of the cells that are past the end of this axis, if there are any.
-fn Findings.left_off(self, winds: Axis) -> Cell? {
-  claim (result is none) == (winds.bands == @tally.grid.winds.bands)
-
-  // With the drawn cells, they make up all the matched passes and all the listening time.
-  claim (result?.passes else 0) + @drawn(winds, cell => cell.passes) == @tally.grid.passes()
-  claim (result?.listening_micros else 0) + @drawn(winds, cell => cell.listening_micros)
-    == @tally.grid.listening_micros()
-
-  columns = @tally.grid.columns[winds.bands..]
-  if columns.is_empty() { none } else { grid.total_of(columns) }
-}
-
-pub fn Findings.not_drawn(self) -> Text? { @not_drawn_on(@drawn_winds) }
-
-pub fn Findings.not_drawn_on(self, winds: Axis) -> Text? {
-  rest = try @left_off(winds)
-  "Not drawn: {pass_count(rest.passes)} in {rounded(rest.hours())} h of listening, "
-    + "at {weather.show(winds.edge(winds.bands))} m/s or more."
-}
-
-pub fn Findings.summary(self) -> Text {
-  var lines: List<Text> = [@accounting(), @advice()]
-  if @outcome() is some(line) { lines.push(line) }
-  if @not_drawn() is some(line) { lines.push(line) }
-  lines.join("\n")
+pub fn PairFindings.summary(self) -> Text {
+  var lines: List<Text> = [@whole.accounting(), @whole.advice()]
+  if @whole.outcome() is some(line) { lines.push(line) }
+  (lines + not_drawn(@crop)).join("\n")
 }

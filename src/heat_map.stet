@@ -1,11 +1,11 @@
 // Draws the grid, with an outline around the cells in which the blades pause.
 import markup
 import ./drawing { Frame, Scale, Tick, accent, ink, label, muted, px }
-import ./findings { Findings }
+import ./findings { PairFindings }
+import ./formats
 import ./grid { Activity, Axis, Cell, Grid }
 import ./pausing { Limits }
 import ./weather
-import ./formats
 
 // Where the whole survey's map goes. Each month's is the same size.
 pub const whole_plot = Frame { left: 80, top: 150, width: 690, height: 420 }
@@ -63,13 +63,14 @@ pub fn Layout.new(plot: Frame, winds: Axis, totals: Grid) -> Layout {
   Layout { plot, winds, temperatures: totals.temperatures }
 }
 
-pub fn draw(found: Findings) -> Html {
-  palette = Palette([found.tally.grid])
+pub fn draw(found: PairFindings) -> Html {
+  totals = found.whole.tally.grid
+  palette = Palette([totals])
   heading = whole_plot.heading("Passes per listening hour")
-  layout = Layout(whole_plot, found.drawn_winds, found.tally.grid)
-  var svg = Html.join([hatching, layout.chart(heading, found.tally.grid, palette)])
-  if found.total.passes > 0 {
-    svg.add("<g id='paused'>{layout.paused_area(found.chosen.limits)}</g>")
+  layout = Layout(whole_plot, found.crop.winds, totals)
+  var svg = Html.join([hatching, layout.chart(heading, totals, palette)])
+  if found.whole.total.passes > 0 {
+    svg.add("<g id='paused'>{layout.paused_area(found.whole.chosen.limits)}</g>")
   }
 
   svg.add(legend(palette, top: whole_plot.bottom() + 62))

@@ -1,3 +1,4 @@
+import ./findings { Findings }
 import ./sample_grid { grid_of, weather_of }
 import ./survey { Tally }
 import ./viewer { Page }
@@ -8,7 +9,7 @@ fn heard(passes: Size, listening: Duration) -> Cell {
 }
 
 fn svg_of(cells: [(Conditions, Cell)]) -> Text {
-  draw(Findings(Tally { grid: grid_of(cells) }, 90)).into_text()
+  draw(PairFindings(Findings(Tally { grid: grid_of(cells) }, 90))).into_text()
 }
 
 // Returns the attributes of the first rectangle that follows the marker.

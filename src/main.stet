@@ -3,7 +3,8 @@ import cli
 import io
 import system
 import ./calendar
-import ./findings { Findings }
+import ./cropping
+import ./findings { Findings, PairFindings }
 import ./grid
 import ./inputs { Source }
 import ./monthly_findings { MonthlyFindings }
@@ -29,7 +30,7 @@ data Options {
   interval: weather.Interval = 10m,  // the longest that a weather reading lasts
   wind_step: grid.Step = 0.5,        // a cell's width in m/s
   temperature_step: grid.Step = 2,   // a cell's height in °C
-  crop_wind: findings.CropWind?,     // end the map's wind axis at this speed in m/s
+  crop_wind: cropping.CropWind?,     // end the map's wind axis at this speed in m/s
   monthly: Bool,                     // choose limits for each month
   month_floor: year_plan.Floor?,     // percent of each month's passes to cover (0 by default)
   utc_offset: calendar.UtcOffset?,   // hours that the months' clock is ahead of UTC (0 by default)
@@ -77,12 +78,13 @@ fn run(options: Options) {
 
   counts = tally
     else fail Failure { message: "no detector was running while the weather was known" }
-  found = Findings(counts, options.target, options.crop_wind)
+  whole = Findings(counts, options.target)
   (svg, summary) = if options.monthly {
-    months = given.by_month(found.tally.grid, options.utc_offset else 0)
-    monthly = MonthlyFindings(found, months, options.month_floor else 0)
-    (monthly_picture.draw(monthly), monthly.summary())
+    months = given.by_month(whole.tally.grid, options.utc_offset else 0)
+    found = MonthlyFindings(whole, months, options.month_floor else 0, options.crop_wind)
+    (monthly_picture.draw(found), found.summary())
   } else {
+    found = PairFindings(whole, options.crop_wind)
     (picture.draw(found), found.summary())
   }
 

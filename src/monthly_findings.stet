@@ -1,41 +1,41 @@
 // What a survey shows month by month, and the words for it.
 import ./calendar { Month }
-import ./findings { CropWind, Findings }
-import ./grid { Axis, Grid }
+import ./cropping { Crop, CropWind }
+import ./findings { Findings }
+import ./formats { coverage, energy, pass_count }
+import ./grid { Grid }
 import ./pausing { Percent, Target }
 import ./survey { Tally }
 import ./year_plan { Floor, Shortlist, YearPlan }
-import ./formats { coverage, energy, pass_count }
 
 pub data MonthlyFindings {
   whole: Findings,     // with one pair of limits for all months
   months: List<Grid>,  // all twelve, January first
   chosen: YearPlan,
   curve: List<YearPlan>,  // from the cheapest up
-  drawn_winds: Axis,      // as much of the grid's wind axis as the months' maps show
+  crop: Crop,             // for every month's map
 }
 
 pub fn MonthlyFindings.new(
   take whole: Findings,
   take months: List<Grid>,
   floor: Floor,
+  crop_wind: CropWind? = none,
 ) -> MonthlyFindings {
   // What's reported comes from these months, this target and this floor.
   claim result.whole == old whole and result.months == old months
   claim result.chosen.is_cheapest_for(result.whole.target, result.months, floor)
 
   // No cell in which any month pauses is left off the maps.
-  claim findings.is_cropped(
-    result.drawn_winds, result.whole.tally.grid.winds, result.whole.crop, result.chosen.plans,
-  )
+  claim result.crop.has_bands_for(result.whole.tally.grid, crop_wind, result.chosen.plans)
 
   shortlist = Shortlist(months, floor)
   targets = List.filled_by(100, at => Percent(at + 1)) + [whole.target]
   var curve = targets.sorted().map(target => shortlist.cheapest(target))
   curve.dedup()
   chosen = shortlist.cheapest(whole.target)
-  drawn_winds = findings.winds_to_draw(whole.tally.grid.winds, whole.crop, chosen.plans)
-  MonthlyFindings { chosen, curve, drawn_winds, whole, months }
+  crop = Crop(whole.tally.grid, crop_wind, chosen.plans)
+  MonthlyFindings { chosen, curve, crop, whole, months }
 }
 
 pub proof fn cropping_keeps_the_schedule(
@@ -43,10 +43,10 @@ pub proof fn cropping_keeps_the_schedule(
   months: List<Grid>,
   target: Target,
   floor: Floor,
-  crop: CropWind,
+  crop_wind: CropWind,
 ) {
   claim if MonthlyFindings(Findings(tally, target), months, floor) returns plain
-      and MonthlyFindings(Findings(tally, target, crop), months, floor) returns cropped {
+      and MonthlyFindings(Findings(tally, target), months, floor, crop_wind) returns cropped {
     cropped.chosen == plain.chosen
   }
 }
@@ -92,12 +92,8 @@ pub fn MonthlyFindings.conclusions(self) -> List<Text> {
   lines
 }
 
-pub fn MonthlyFindings.not_drawn(self) -> Text? { @whole.not_drawn_on(@drawn_winds) }
-
 pub fn MonthlyFindings.summary(self) -> Text {
-  if @whole.total.passes == 0 { return @whole.summary() }
-  month_lines = @monitored().map(month => @month_line(month))
-  var lines = [@whole.accounting()] + month_lines + @conclusions()
-  if @not_drawn() is some(line) { lines.push(line) }
-  lines.join("\n")
+  var lines: List<Text> = [@whole.accounting()]
+  if @whole.total.passes > 0 { lines += @monitored().map(month => @month_line(month)) }
+  (lines + @conclusions() + findings.not_drawn(@crop)).join("\n")
 }

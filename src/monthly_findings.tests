@@ -1,3 +1,4 @@
+import ./findings { PairFindings }
 import ./sample_grid { Spell }
 import ./sample_year { findings_of }
 
@@ -19,8 +20,9 @@ test "a month's coverage is rounded down" {
 }
 
 test "with no matched passes, the summary is the whole survey's" {
-  found = findings_of([Spell { month: 4, passes: 0 }], floor: 50)
-  expect found.summary() == found.whole.summary()
+  crop: CropWind? = each(none, 1)
+  found = findings_of([Spell { month: 4, passes: 0 }], floor: 50, crop: crop)
+  expect found.summary() == PairFindings(found.whole, crop).summary()
 }
 
 test "the curve has the schedules for the whole-number targets and the given one, once each" {
@@ -54,5 +56,6 @@ test "what's cropped off gets one last line, for all the months together" {
   (plain, cropped) = (findings_of(spells, target: 0.5), findings_of(spells, target: 0.5, crop: 4.5))
   line = "Not drawn: 1,234 passes in 10.3 h of listening, at 6 m/s or more."
   expect cropped.summary() == "{plain.summary()}\n{line}"
-  expect cropped.whole.summary() == "{plain.whole.summary()}\n{line}"
+  expect PairFindings(cropped.whole, 4.5).summary()
+    == "{PairFindings(plain.whole).summary()}\n{line}"
 }

@@ -2,13 +2,17 @@
 import markup
 import ./calendar { Month }
 import ./coverage_curve
-import ./drawing { Frame, ink, label }
+import ./drawing { Frame, ink }
+import ./findings
 import ./heat_map { Palette, whole_plot }
 import ./monthly_findings { MonthlyFindings }
-import ./picture { line_height, margin }
+import ./picture { line_height }
 
-// The header has the title, up to four lines of the summary and the legend.
-const usual_header_height = 205
+// The header has the title, lines of the summary and the legend. It keeps room for the accounting
+// and three conclusions, even if there are fewer.
+const summary_baseline = 72
+const reserved_lines = 4
+const legend_height = 45
 
 // A panel has room for one chart, with its heading and its scales.
 const panel_width = 800
@@ -24,19 +28,15 @@ fn plot_of(panel: Int, header_height: Int) -> Frame {
 }
 
 pub fn draw(found: MonthlyFindings) -> Text {
-  var lines = [found.whole.accounting()] + found.conclusions(), header_height = usual_header_height
-  if found.not_drawn() is some(words) {
-    lines.push(words)
-    header_height += line_height
-  }
+  not_drawn = findings.not_drawn(found.crop)
+  legend_top = summary_baseline + line_height * (reserved_lines + not_drawn.size)
+  header_height = legend_top + legend_height
 
-  var body = heat_map.hatching
-  for at, words in lines {
-    body.add(label(margin, F64(72 + line_height * at), words, size: 14, fill: ink))
-  }
-
+  lines = [found.whole.accounting()] + found.conclusions() + not_drawn
   palette = Palette(found.months)
-  body.add(heat_map.legend(palette, top: F64(header_height - 45)))
+  var body = heat_map.hatching
+  body.add(picture.paragraph(summary_baseline, lines, size: 14, fill: ink))
+  body.add(heat_map.legend(palette, top: F64(legend_top)))
 
   // The curve comes first, and leaves room beside it for its target's label.
   body.add(coverage_curve.draw_monthly(Frame { ..plot_of(0, header_height), width: 605 }, found))
@@ -56,7 +56,7 @@ fn month_map(plot: Frame, found: MonthlyFindings, month: Month, palette: Palette
     plot.heading_with_note(found.advice(month), found.coverage_and_cost(month))
   }
 
-  layout = heat_map.Layout(plot, found.drawn_winds, found.whole.tally.grid)
+  layout = heat_map.Layout(plot, found.crop.winds, found.whole.tally.grid)
   limits = found.chosen.plans[month].limits
   var svg = layout.chart(heading, found.months[month], palette)
   if not limits.never_pause() {

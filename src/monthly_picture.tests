@@ -1,11 +1,11 @@
-import ./findings { CropWind }
+import ./cropping { CropWind }
+import ./formats
 import ./map_checks { expect_cells, expect_outline }
 import ./pausing { Target }
 import ./sample_grid { Spell }
 import ./sample_year { findings_of }
 import ./viewer { Chart, Element, Page, coincide, is_inside, is_near, legend_shades, place_on }
 import ./year_plan { Floor }
-import ./formats
 
 type Spells = List<Spell> where 1 <= it.size <= 8
 data Sample { spells: Spells, target: Target, floor: Floor? }
@@ -40,7 +40,7 @@ test "every month's map is cropped alike, and the schedule and the curve stay" (
 
 fn expect_own_months(sample: Sample, found: MonthlyFindings) {
   page = Page(draw(found))
-  (winds, temperatures) = (found.drawn_winds, found.whole.tally.grid.temperatures)
+  (winds, temperatures) = (found.crop.winds, found.whole.tally.grid.temperatures)
   for month in calendar.months {
     spells = sample.spells.filter(each => each.month == month)
     expect (heading_of(page, month) is none) == spells.is_empty()

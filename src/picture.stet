@@ -1,27 +1,36 @@
 // Lays out the whole SVG.
 import markup
 import ./coverage_curve
-import ./drawing { accent, bold, ink, label }
-import ./findings { Findings }
+import ./drawing { accent, bold, ink, label, muted }
+import ./findings { PairFindings }
 import ./heat_map
 
 const title = "Bat activity by weather"
 pub const margin = 24.0
 pub const line_height = 22
 
-pub fn draw(found: Findings) -> Text {
-  var body = bold(label(margin, 72, found.advice(), size: 17, fill: accent))
-  if found.outcome() is some(outcome) { body.add(label(margin, 95, outcome, size: 14, fill: ink)) }
+// The page ends with lines of the summary, and is as tall as they need.
+const footer_baseline = 698
+
+pub fn draw(found: PairFindings) -> Text {
+  whole = found.whole
+  var body = bold(label(margin, 72, whole.advice(), size: 17, fill: accent))
+  if whole.outcome() is some(outcome) { body.add(label(margin, 95, outcome, size: 14, fill: ink)) }
   body.add(heat_map.draw(found))
-  body.add(coverage_curve.draw(found))
-  body.add(label(margin, 698, found.accounting(), size: 13))
-  var height = 720
-  if found.not_drawn() is some(words) {
-    body.add(label(margin, F64(698 + line_height), words, size: 13))
-    height += line_height
+  body.add(coverage_curve.draw(whole))
+  footer = [whole.accounting()] + findings.not_drawn(found.crop)
+  body.add(paragraph(footer_baseline, footer, size: 13, fill: muted))
+  page(1260, footer_baseline + line_height * footer.size, found.summary(), body)
+}
+
+// Writes the first line on the baseline, and the others below it.
+pub fn paragraph(baseline: Int, lines: [Text], size: Int, fill: Literal) -> Html {
+  var svg: Html = ""
+  for at, words in lines {
+    svg.add(label(margin, F64(baseline + line_height * at), words, :start, size, fill))
   }
 
-  page(1260, height, found.summary(), body)
+  svg
 }
 
 // Puts the title and the body on a white page.

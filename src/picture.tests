@@ -1,5 +1,7 @@
+import ./cropping { CropWind }
 import ./drawing { Frame }
-import ./findings { CropWind }
+import ./findings { Findings }
+import ./formats
 import ./grid { Cell, Steps }
 import ./map_checks { expect_cells, expect_outline }
 import ./pausing { Target }
@@ -7,7 +9,6 @@ import ./sample_grid { Spell, grid_of, grid_of_spells }
 import ./survey { Tally }
 import ./viewer { Page, coincide, is_near, legend_shades, microjoules_in_unit, number_in, place_on }
 import ./weather { Conditions, Measure }
-import ./formats
 
 data Entry { conditions: Conditions, passes: u32, listening_micros: u64, energy: u64 }
 
@@ -28,7 +29,7 @@ test "any totals can be drawn, however lopsided" (
   })
 
   totals = grid_of(amounts, Steps { wind: 7.5, temperature: 20 })
-  svg = draw(Findings(Tally { grid: totals }, target))
+  svg = draw(PairFindings(Findings(Tally { grid: totals }, target)))
   has_passes = entries.any(each => each.passes > 0)
   expect svg.contains("id='paused'") == has_passes and svg.contains("id='chosen'") == has_passes
   expect not svg.lower_ascii().contains("nan") and not svg.lower_ascii().contains("inf")
@@ -45,9 +46,9 @@ type Spells = List<Spell> where 1 <= it.size <= 12
 type Crop = CropWind where it <= 15
 data Sample { spells: Spells, wind: Fineness, temperature: Fineness, target: Target }
 
-fn Sample.findings(self, crop: CropWind? = none) -> Findings {
+fn Sample.findings(self, crop: CropWind? = none) -> PairFindings {
   steps = Steps { wind: @wind.step, temperature: @temperature.step }
-  Findings(Tally { grid: grid_of_spells(@spells, steps) }, @target, crop)
+  PairFindings(Findings(Tally { grid: grid_of_spells(@spells, steps) }, @target), crop)
 }
 
 const map_heading = "Passes per listening hour"
@@ -60,9 +61,9 @@ test "read against the axes, the outline shows the chosen limits" (sample: Sampl
   expect map.across.is_even() and map.up.is_even()
 
   outlines = page.outlines()
-  expect outlines.size == if found.total.passes > 0 { 1 } else { 0 }
+  expect outlines.size == if found.whole.total.passes > 0 { 1 } else { 0 }
   for outline in outlines {
-    (totals, limits) = (found.tally.grid, found.chosen.limits)
+    (totals, limits) = (found.whole.tally.grid, found.whole.chosen.limits)
     expect_outline(outline, map, totals, limits)
     wind = totals.winds.edge(limits.wind_edge)
     temperature = totals.temperatures.edge(limits.temperature_edge)
@@ -76,10 +77,10 @@ test "read against the axes and the legend, each cell shows its own activity" (s
   expect_own_activity(sample, sample.findings())
 }
 
-fn expect_own_activity(sample: Sample, found: Findings) {
+fn expect_own_activity(sample: Sample, found: PairFindings) {
   page = Page(draw(found))
-  temperatures = found.tally.grid.temperatures
-  expect_cells(page, page.chart(map_heading), sample.spells, found.drawn_winds, temperatures)
+  temperatures = found.whole.tally.grid.temperatures
+  expect_cells(page, page.chart(map_heading), sample.spells, found.crop.winds, temperatures)
 }
 
 const one_spell = Sample {
@@ -114,27 +115,27 @@ const curve_heading = "Best coverage for the energy lost"
 
 test "read against the axes, the curve shows each plan's coverage and cost" (sample: Sample) {
   found = sample.findings()
-  if found.total.passes == 0 { return }
+  if found.whole.total.passes == 0 { return }
   page = Page(draw(found))
   curve = page.chart(curve_heading)
   expect curve.across.is_even() and curve.up.is_even() and curve.up.name == "Matched passes covered"
 
-  best = pausing.frontier(found.tally.grid)
+  best = pausing.frontier(found.whole.tally.grid)
   marks = page.all("circle").filter(each => each.number("cx") >= curve.frame.left)
   expect marks.size == best.size + 1 and marks[best.size].has("id", "chosen")
-  for at, plan in best + [found.chosen] {
+  for at, plan in best + [found.whole.chosen] {
     (x, y) = (marks[at].number("cx"), marks[at].number("cy"))
     expect is_near(x, curve.across.pixel(F64(plan.lost) / microjoules_in_unit(curve.across.name)))
-    expect is_near(y, curve.up.pixel(100 * F64(plan.covered) / F64(found.total.passes)))
+    expect is_near(y, curve.up.pixel(100 * F64(plan.covered) / F64(found.whole.total.passes)))
     expect viewer.is_inside(x, y, curve.frame)
   }
 
   viewer.expect_hover_texts(
     draw(found),
     marks,
-    (best + [found.chosen]).map(
-      plan => "{formats.coverage(plan.covered, found.total.passes)} for {formats.energy(plan.lost)}"
-        + ": pause when {found.describe(plan.limits)}"
+    (best + [found.whole.chosen]).map(
+      plan => "{formats.coverage(plan.covered, found.whole.total.passes)} for {formats.energy(plan.lost)}"
+        + ": pause when {found.whole.describe(plan.limits)}"
     ),
   )
 
@@ -171,7 +172,7 @@ test "the background is painted first, and nothing is placed off the page" (samp
 
 // Where the map should end, going by README.md and NOTES.md alone.
 fn Sample.map_end(self, crop: Crop) -> Measure {
-  plain = @findings()
+  plain = @findings().whole
   var end = plain.tally.grid.winds.edge(plain.chosen.limits.wind_edge)
   while end < crop and @spells.any(each => each.conditions().wind >= end) { end += @wind.step }
   end
@@ -188,7 +189,8 @@ test "a cropped map fills the same space with the cells below its end" (
   expect is_near(map.across.pixel(0), map.frame.left)
   expect is_near(map.across.pixel(F64(end)), map.frame.right())
   expect legend_shades(page) == legend_shades(plain)
-  expect coverage_curve.draw(found).xml() == coverage_curve.draw(sample.findings()).xml()
+  expect coverage_curve.draw(found.whole).xml()
+    == coverage_curve.draw(sample.findings().whole).xml()
   expect_own_activity(sample, found)
 
   // Hovering finds just the cells that start below the end.

@@ -1,5 +1,6 @@
 // A short way to write a survey's months in tests.
-import ./findings { CropWind, Findings }
+import ./cropping { CropWind }
+import ./findings { Findings }
 import ./grid { Steps }
 import ./monthly_findings { MonthlyFindings }
 import ./pausing { Target }
@@ -16,5 +17,5 @@ pub fn findings_of(
   whole = grid_of_spells(spells, Steps { wind: 2, temperature: 5 })
   var months = List.filled(12, whole.emptied())
   for spell in spells { months[spell.month].add(spell.conditions(), spell.cell()) }
-  MonthlyFindings(Findings(Tally { grid: whole }, target, crop), months, floor)
+  MonthlyFindings(Findings(Tally { grid: whole }, target), months, floor, crop)
 }
