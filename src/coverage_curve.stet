@@ -6,6 +6,7 @@ import ./formats
 import ./monthly_findings { MonthlyFindings }
 import ./pausing { Plan, Target }
 import ./power { Energy }
+import ./summary
 
 data Point { covered: Size, lost: Energy, note: Text = "" }
 
@@ -45,7 +46,7 @@ fn point_of(plan: Plan, found: Findings) -> Point {
   Point {
     covered: plan.covered,
     lost: plan.lost,
-    note: ": pause when {found.describe(plan.limits)}",
+    note: ": pause when {summary.describe(found, plan.limits)}",
   }
 }
 

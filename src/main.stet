@@ -12,6 +12,7 @@ import ./monthly_picture
 import ./passes
 import ./pausing
 import ./picture
+import ./summary
 import ./survey { Survey }
 import ./warnings
 import ./weather
@@ -79,17 +80,17 @@ fn run(options: Options) {
   counts = tally
     else fail Failure { message: "no detector was running while the weather was known" }
   whole = Findings(counts, options.target)
-  (svg, summary) = if options.monthly {
+  (svg, words) = if options.monthly {
     months = given.by_month(whole.tally.grid, options.utc_offset else 0)
     found = MonthlyFindings(whole, months, options.month_floor else 0, options.crop_wind)
-    (monthly_picture.draw(found), found.summary())
+    (monthly_picture.draw(found), summary.of_months(found))
   } else {
     found = PairFindings(whole, options.crop_wind)
-    (picture.draw(found), found.summary())
+    (picture.draw(found), summary.of_pair(found))
   }
 
   io.save_or_print(options.out?.path(), add => add(svg))
-  io.print_error(summary)
+  io.print_error(words)
 }
 
 pub fn main() -> u8 {

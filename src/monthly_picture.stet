@@ -3,10 +3,10 @@ import markup
 import ./calendar { Month }
 import ./coverage_curve
 import ./drawing { Frame, ink }
-import ./findings
 import ./heat_map { Palette, whole_plot }
 import ./monthly_findings { MonthlyFindings }
 import ./picture { line_height }
+import ./summary
 
 // The header has the title, lines of the summary and the legend. It keeps room for the accounting
 // and three conclusions, even if there are fewer.
@@ -28,11 +28,11 @@ fn plot_of(panel: Int, header_height: Int) -> Frame {
 }
 
 pub fn draw(found: MonthlyFindings) -> Text {
-  not_drawn = findings.not_drawn(found.crop)
+  not_drawn = summary.not_drawn(found.crop)
   legend_top = summary_baseline + line_height * (reserved_lines + not_drawn.size)
   header_height = legend_top + legend_height
 
-  lines = [found.whole.accounting()] + found.conclusions() + not_drawn
+  lines = [summary.accounting(found.whole)] + summary.conclusions(found) + not_drawn
   palette = Palette(found.months)
   var body = heat_map.hatching
   body.add(picture.paragraph(summary_baseline, lines, size: 14, fill: ink))
@@ -46,14 +46,17 @@ pub fn draw(found: MonthlyFindings) -> Text {
   }
 
   height = header_height + (months.size + 1).ceil_div(panels_per_row) * panel_height
-  picture.page(panels_per_row * panel_width, height, found.summary(), body)
+  picture.page(panels_per_row * panel_width, height, summary.of_months(found), body)
 }
 
 fn month_map(plot: Frame, found: MonthlyFindings, month: Month, palette: Palette) -> Html {
   heading = if found.whole.total.passes == 0 {
     plot.heading(calendar.name(month))
   } else {
-    plot.heading_with_note(found.advice(month), found.coverage_and_cost(month))
+    plot.heading_with_note(
+      summary.month_advice(found, month),
+      summary.coverage_and_cost(found, month),
+    )
   }
 
   layout = heat_map.Layout(plot, found.crop.winds, found.whole.tally.grid)

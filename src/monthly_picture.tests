@@ -99,7 +99,7 @@ test "the color scale reaches the busiest month's rate, and the hatching is defi
 test "the picture shows the summary's other lines" {
   found = findings_of(summer)
   shown = Page(draw(found)).all("text").map(each => each.text)
-  expect found.summary().lines().map(line => shown.has(line))
+  expect summary.of_months(found).lines().map(line => shown.has(line))
     == [true, false, false, false, true, true, true]
 }
 
@@ -108,7 +108,9 @@ test "with no matched passes, the maps have just their names, and there's no cur
   page = Page(draw(found))
   expect words_above(page, 2) == ["March"] and words_above(page, 3) == ["April"]
   expect page.all("path").is_empty() and not page.has_dot_in(page.chart(curve_heading).frame)
-  expect found.summary().lines().all(line => page.all("text").any(each => each.text == line))
+  expect summary.of_months(found)
+    .lines()
+    .all(line => page.all("text").any(each => each.text == line))
 }
 
 const curve_heading = "The cheapest schedule for each target"
@@ -184,8 +186,8 @@ test "the months' limits set the maps' end, whether one pair's would be higher o
   july = Spell { month: 6, wind: 7, temperature: 10, passes: 1, kwh: u16(july_kwh) }
   june = Spell { ..if dear == may.month { may } else { july }, month: 5, passes: 0, kwh: 500 }
   found = findings_of([may, june, july, Spell { ..june, wind: 11 }], target: 50, crop: 1)
-  expect found.whole.advice().contains("below {one_pair} m/s")
-  expect found.summary().ends_with("at {end} m/s or more.")
+  expect summary.advice(found.whole).contains("below {one_pair} m/s")
+  expect summary.of_months(found).ends_with("at {end} m/s or more.")
 
   page = Page(draw(found))
   expect page.all("text").any(each => each.text.ends_with("at {end} m/s or more."))

@@ -4,6 +4,7 @@ import ./coverage_curve
 import ./drawing { accent, bold, ink, label, muted }
 import ./findings { PairFindings }
 import ./heat_map
+import ./summary
 
 const title = "Bat activity by weather"
 pub const margin = 24.0
@@ -14,13 +15,16 @@ const footer_baseline = 698
 
 pub fn draw(found: PairFindings) -> Text {
   whole = found.whole
-  var body = bold(label(margin, 72, whole.advice(), size: 17, fill: accent))
-  if whole.outcome() is some(outcome) { body.add(label(margin, 95, outcome, size: 14, fill: ink)) }
+  var body = bold(label(margin, 72, summary.advice(whole), size: 17, fill: accent))
+  if summary.outcome(whole) is some(outcome) {
+    body.add(label(margin, 95, outcome, size: 14, fill: ink))
+  }
+
   body.add(heat_map.draw(found))
   body.add(coverage_curve.draw(whole))
-  footer = [whole.accounting()] + findings.not_drawn(found.crop)
+  footer = [summary.accounting(whole)] + summary.not_drawn(found.crop)
   body.add(paragraph(footer_baseline, footer, size: 13, fill: muted))
-  page(1260, footer_baseline + line_height * footer.size, found.summary(), body)
+  page(1260, footer_baseline + line_height * footer.size, summary.of_pair(found), body)
 }
 
 // Writes the first line on the baseline, and the others below it.
@@ -34,12 +38,12 @@ pub fn paragraph(baseline: Int, lines: [Text], size: Int, fill: Literal) -> Html
 }
 
 // Puts the title and the body on a white page.
-pub fn page(width: Int, height: Int, summary: Str, body: Html) -> Text {
+pub fn page(width: Int, height: Int, description: Str, body: Html) -> Text {
   svg: Html = """
     <svg xmlns='http://www.w3.org/2000/svg' width='{width}' height='{height}' viewBox='0 0 {width} {height}'
       font-family='Helvetica, Arial, sans-serif' role='img'>
     <title>{title}</title>
-    <desc>{summary}</desc>
+    <desc>{description}</desc>
     <rect width='100%' height='100%' fill='white'/>
     {bold(label(margin, 42, title, size: 24, fill: ink))}{body}</svg>
 

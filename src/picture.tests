@@ -130,12 +130,13 @@ test "read against the axes, the curve shows each plan's coverage and cost" (sam
     expect viewer.is_inside(x, y, curve.frame)
   }
 
+  matched = found.whole.total.passes
   viewer.expect_hover_texts(
     draw(found),
     marks,
     (best + [found.whole.chosen]).map(
-      plan => "{formats.coverage(plan.covered, found.whole.total.passes)} for {formats.energy(plan.lost)}"
-        + ": pause when {found.whole.describe(plan.limits)}"
+      plan => "{formats.coverage(plan.covered, matched)} for {formats.energy(plan.lost)}"
+        + ": pause when {summary.describe(found.whole, plan.limits)}"
     ),
   )
 
@@ -148,7 +149,7 @@ test "read against the axes, the curve shows each plan's coverage and cost" (sam
 test "the picture shows each line of the summary" {
   found = one_spell.findings()
   shown = Page(draw(found)).all("text").map(each => each.text)
-  expect found.summary().lines().count(line => shown.has(line)) == 3
+  expect summary.of_pair(found).lines().count(line => shown.has(line)) == 3
 }
 
 test "the background is painted first, and nothing is placed off the page" (sample: Sample) {
