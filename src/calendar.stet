@@ -1,6 +1,6 @@
 // Which month each moment is in. A month begins at noon on its first day, so no night is split.
 import time
-import ./schedule { Span }
+import ./running_time { Span }
 
 // January is 0. The same month of different years is one Month.
 pub type Month = Int where 0 <= it < 12

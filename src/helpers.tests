@@ -1,5 +1,5 @@
 // Short ways to write times and weather in tests.
-import ./schedule { Span }
+import ./running_time { Span }
 import ./weather { Conditions, Reading, Temperature, Wind }
 
 pub fn minute(count: Int) -> Moment { Moment.epoch() + 1m * count }

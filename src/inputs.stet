@@ -2,7 +2,7 @@
 import csv
 import time
 import ./power
-import ./schedule { Span }
+import ./running_time { Span }
 import ./weather { Conditions, Interval, Measure, Reading, Temperature, Timeline, Wind }
 
 pub data Invalid { message: Text }

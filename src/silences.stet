@@ -1,5 +1,5 @@
 // Finds where one detector ran for so long without a click that some may be missing.
-import ./schedule { Schedule, Span }
+import ./running_time { RunningTime, Span }
 
 const limit = 100h
 
@@ -15,14 +15,14 @@ spec fn is_silence(span: Span, clicks: [Moment]) -> Bool {
     and every click in clicks { click <= span.start or span.end <= click }
 }
 
-spec fn is_long(span: Span, running: Schedule) -> Bool {
+spec fn is_long(span: Span, running: RunningTime) -> Bool {
   claim if result { span.length() > 100h }
 
   running.micros_in(span) > 100h.micros()
 }
 
 // The clicks may be in any order.
-pub fn long(clicks: [Moment], running: Schedule) -> List<Span> {
+pub fn long(clicks: [Moment], running: RunningTime) -> List<Span> {
   // It finds just the silences that have more than 100 h of running time.
   claim every span: Span {
     result.has(span) == (is_silence(span, clicks) and is_long(span, running))
@@ -32,19 +32,19 @@ pub fn long(clicks: [Moment], running: Schedule) -> List<Span> {
   claim every at in 1..result.size { result[at - 1].start < result[at].start }
 
   if clicks.is_empty() { return [] }
-  long_gaps([earliest] + clicks.sorted() + [latest], running)
+  long_between([earliest] + clicks.sorted() + [latest], running)
 }
 
-spec fn is_gap(span: Span, bounds: [Moment]) -> Bool {
+spec fn joins_neighbors(span: Span, bounds: [Moment]) -> Bool {
   bounds.has(span.start)
     and bounds.has(span.end)
     and every bound in bounds { bound <= span.start or span.end <= bound }
 }
 
-fn long_gaps(bounds: [Moment], running: Schedule) -> List<Span> {
+fn long_between(bounds: [Moment], running: RunningTime) -> List<Span> {
   proved require bounds.is_sorted() and not bounds.is_empty()
   claim every span: Span {
-    result.has(span) == (is_gap(span, bounds) and is_long(span, running))
+    result.has(span) == (joins_neighbors(span, bounds) and is_long(span, running))
   }
 
   claim every at in 1..result.size { result[at - 1].start < result[at].start }
@@ -53,19 +53,21 @@ fn long_gaps(bounds: [Moment], running: Schedule) -> List<Span> {
   for at in 1..bounds.size {
     invariant every span: Span {
       found.has(span)
-        == (is_gap(span, bounds) and is_long(span, running) and span.start < bounds[at - 1])
+        == (joins_neighbors(span, bounds)
+          and is_long(span, running)
+          and span.start < bounds[at - 1])
     }
 
-    gap = Span { start: bounds[at - 1], end: bounds[at] }
-    if exceeds_limit(gap, running) { found.push(gap) }
+    silence = Span { start: bounds[at - 1], end: bounds[at] }
+    if exceeds_limit(silence, running) { found.push(silence) }
   }
 
   found
 }
 
-fn exceeds_limit(span: Span, running: Schedule) -> Bool {
+fn exceeds_limit(span: Span, running: RunningTime) -> Bool {
   claim result == is_long(span, running)
 
   // Nearly every silence is too short to be worth looking up in the runs.
-  span.length() > limit and schedule.total_micros(running.during(span)) > limit.micros()
+  span.length() > limit and running_time.total_micros(running.during(span)) > limit.micros()
 }

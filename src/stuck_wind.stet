@@ -1,5 +1,5 @@
 // Finds where the wind stayed the same for so long that the anemometer may have been stuck.
-import ./schedule { Span }
+import ./running_time { Span }
 import ./weather { Period, Wind }
 
 const limit = 24h
@@ -11,7 +11,7 @@ pub fn stretches(monitored: [Period]) -> List<Stretch> {
   var found = List<Stretch>()
   for steady in monitored.chunks_by(period => period.conditions.wind) {
     times = steady.map(period => period.span)
-    if schedule.total_micros(times) > limit.micros() {
+    if running_time.total_micros(times) > limit.micros() {
       found.push(Stretch { wind: steady[0].conditions.wind, times })
     }
   }

@@ -5,14 +5,14 @@ import ./calendar { UtcOffset }
 import ./grid { Bin, Cell, Grid, Steps }
 import ./passes
 import ./power
-import ./schedule { Schedule, Span, covers }
+import ./running_time { RunningTime, Span, covers }
 import ./silences
 import ./weather { Period, Timeline, amount_in, parts_add_up }
 
 pub data Detector {
   name: Text,
   passes: List<Moment>,
-  running: Schedule,
+  running: RunningTime,
   long_silences: List<Span> = [],
 }
 
@@ -49,7 +49,7 @@ pub fn detectors_from(
   }
 
   Set.of(clicks.keys() + runs.keys()).keys().map(name => {
-    running = Schedule(runs.get(name) else [])
+    running = RunningTime(runs.get(name) else [])
     times = clicks.get(name) else return Detector { name, passes: [], running }
     Detector {
       name,
@@ -95,7 +95,7 @@ pub fn Tally.has_many_unmatched(self) -> Bool {
 }
 
 // Whether the detector was running at this moment, in weather that belongs to the bin.
-spec fn listens_in(bin: Bin, time: Moment, running: Schedule, timeline: Timeline) -> Bool {
+spec fn listens_in(bin: Bin, time: Moment, running: RunningTime, timeline: Timeline) -> Bool {
   covers(running.spans, time)
     and any period in timeline.periods { period.span.has(time) and bin.has(period.conditions) }
 }
@@ -118,11 +118,11 @@ spec fn Detector.micros_in(self, bin: Bin, timeline: Timeline) -> Int {
 }
 
 // What the turbine makes at these times, in the bin's weather.
-spec fn Survey.energy_in(self, bin: Bin, times: Schedule) -> Int {
+spec fn Survey.energy_in(self, bin: Bin, times: RunningTime) -> Int {
   @weather.integral(times.spans, seen => bin.only(seen, @turbine.watts(seen.wind)))
 }
 
-spec fn ever_listens_in(bin: Bin, running: Schedule, timeline: Timeline) -> Bool {
+spec fn ever_listens_in(bin: Bin, running: RunningTime, timeline: Timeline) -> Bool {
   any time: Moment { listens_in(bin, time, running, timeline) }
 }
 
@@ -204,7 +204,7 @@ pub fn Survey.tally(self, steps: Steps) -> Tally? {
   tally
 }
 
-fn Tally.count(edit self, pass: Moment, running: Schedule, timeline: Timeline) {
+fn Tally.count(edit self, pass: Moment, running: RunningTime, timeline: Timeline) {
   claim @counted() == (old self).counted() + 1
   claim @grid.passes()
     == (old self).grid.passes()
@@ -236,7 +236,7 @@ spec fn Survey.energy_of(self, periods: [Period], bin: Bin) -> Int {
 }
 
 // Returns a grid that has the listening time and the energy, but no passes yet.
-fn Survey.effort(self, times: Schedule, steps: Steps) -> Grid? {
+fn Survey.effort(self, times: RunningTime, steps: Steps) -> Grid? {
   claim if ever_listens_in(:any_weather, times, @weather) { result is not none }
   claim if result is some(totals) {
     totals.has_passes(_ => 0)
@@ -277,18 +277,18 @@ fn Survey.effort(self, times: Schedule, steps: Steps) -> Grid? {
   totals
 }
 
-fn Survey.monitored_times(self) -> Schedule {
+fn Survey.monitored_times(self) -> RunningTime {
   claim every time: Moment {
     covers(result.spans, time) == any each in @detectors { covers(each.running.spans, time) }
   }
 
-  Schedule(@detectors.flat_map(each => each.running.spans))
+  RunningTime(@detectors.flat_map(each => each.running.spans))
 }
 
 // Returns the weather while at least one detector was running.
 pub fn Survey.monitored_weather(self) -> List<Period> { @weather_during(@monitored_times()) }
 
-fn Survey.weather_during(self, running: Schedule) -> List<Period> {
+fn Survey.weather_during(self, running: RunningTime) -> List<Period> {
   claim every bin: Bin {
     micros_of(result, bin) == @weather.integral(running.spans, seen => bin.only(seen, 1))
   } by {

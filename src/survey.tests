@@ -1,10 +1,10 @@
 import ./helpers { minute, minutes, reading_at }
+import ./running_time { Span }
 import ./sample_grid { kwh, whole_steps }
-import ./schedule { Span }
 import ./weather { Measure, Reading }
 
 fn detector_of(runs: [Span], pass_minutes: [Int]) -> Detector {
-  Detector { name: "mast", passes: pass_minutes.map(minute), running: Schedule(runs) }
+  Detector { name: "mast", passes: pass_minutes.map(minute), running: RunningTime(runs) }
 }
 
 // The turbine makes 60 kW for each m/s, which is 1 kWh a minute.

@@ -3,7 +3,7 @@ import time
 import ./formats { rounded }
 import ./inputs { Source }
 import ./power { Curve }
-import ./schedule { Span }
+import ./running_time { Span }
 import ./stuck_wind
 import ./survey { Survey, Tally }
 import ./weather { Period, Timeline }
@@ -107,7 +107,7 @@ fn cells_that_span_lines(sources: [Source]) -> List<Text> {
 }
 
 fn hours(spans: [Span]) -> Text {
-  rounded(F64(schedule.total_micros(spans)) / F64(1h.micros()))
+  rounded(F64(running_time.total_micros(spans)) / F64(1h.micros()))
 }
 
 fn first_day(spans: [Span]) -> time.Date { time.date(spans[0].start) }

@@ -1,7 +1,7 @@
 import time
 import ./helpers { minute, reading_at }
+import ./running_time { Span }
 import ./sample_grid { whole_steps }
-import ./schedule { Span }
 import ./weather { Measure, Reading, Timeline }
 
 type Name = a | b | c

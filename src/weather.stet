@@ -1,7 +1,7 @@
 // What the weather was at each moment, as far as the readings say.
 part proofs/weather
 
-import ./schedule { Span }
+import ./running_time { Span }
 
 // Exact decimals put a reading that's on a cell's edge in the right cell.
 pub type Measure = Decimal(3)

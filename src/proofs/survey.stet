@@ -20,7 +20,7 @@ proof fn monitoring_takes_time(given: Survey, bin: Bin) {
   }
 }
 
-proof fn listening_takes_time(bin: Bin, running: Schedule, timeline: Timeline) {
+proof fn listening_takes_time(bin: Bin, running: RunningTime, timeline: Timeline) {
   spec total = timeline.integral(running.spans, seen => bin.only(seen, 1))
   claim total >= 0 and (total > 0) == ever_listens_in(bin, running, timeline)
 

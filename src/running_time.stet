@@ -24,7 +24,7 @@ pub spec fn covers(spans: [Span], time: Moment) -> Bool {
   any span in spans { span.has(time) }
 }
 
-pub type Schedule { pub readonly spans: List<Span> }
+pub type RunningTime { pub readonly spans: List<Span> }
   // No moment is in two spans, so adding up their lengths counts no time twice.
   claim are_apart(@spans)
 
@@ -32,7 +32,7 @@ pub type Schedule { pub readonly spans: List<Span> }
   claim every span in @spans { span.start < span.end }
 
 // Merges runs that may overlap, repeat or be out of order.
-pub fn Schedule.new(runs: [Span]) -> Schedule {
+pub fn RunningTime.new(runs: [Span]) -> RunningTime {
   claim every time: Moment { covers(result.spans, time) == covers(runs, time) }
 
   sorted = runs.sorted_by(run => run.start)
@@ -46,7 +46,7 @@ pub fn Schedule.new(runs: [Span]) -> Schedule {
     if run.start < run.end { merge_last(edit spans, run) }
   }
 
-  Schedule { spans }
+  RunningTime { spans }
 }
 
 fn merge_last(edit spans: List<Span>, run: Span) {
@@ -65,7 +65,7 @@ fn merge_last(edit spans: List<Span>, run: Span) {
   }
 }
 
-pub fn Schedule.has(self, time: Moment) -> Bool {
+pub fn RunningTime.has(self, time: Moment) -> Bool {
   claim result == covers(@spans, time)
 
   started = @spans.partition_point(span => span.start <= time)
@@ -73,7 +73,7 @@ pub fn Schedule.has(self, time: Moment) -> Bool {
 }
 
 // The running time that's inside the window.
-pub spec fn Schedule.micros_in(self, window: Span) -> Int {
+pub spec fn RunningTime.micros_in(self, window: Span) -> Int {
   claim result <= window.length().micros() by { overlaps_fit(@spans, window) }
 
   @spans.sum(span => span.overlap(window))
@@ -91,7 +91,7 @@ proof fn overlaps_fit(spans: [Span], window: Span) {
 }
 
 // Returns the parts of the window in which it was running.
-pub fn Schedule.during(self, window: Span) -> List<Span> {
+pub fn RunningTime.during(self, window: Span) -> List<Span> {
   claim result.sum(part => part.length().micros()) == @micros_in(window)
 
   first = @spans.partition_point(span => span.end <= window.start)
