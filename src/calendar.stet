@@ -1,6 +1,6 @@
 // Which month each moment is in. A month begins at noon on its first day, so no night is split.
 import time
-import ./running_time { Span }
+import ./running_time { Span, micros_per_hour }
 
 // January is 0. The same month of different years is one Month.
 pub type Month = Int where 0 <= it < 12
@@ -12,7 +12,6 @@ pub fn name(month: Month) -> Str { time.month_names[month] }
 // How many hours the local clock is ahead of UTC.
 pub type UtcOffset = Int where -12 <= it <= 14, "must be from -12 to 14"
 
-const micros_per_hour = 3_600_000_000
 const micros_per_day = 24 * micros_per_hour
 const days_in_400_years = 146_097
 

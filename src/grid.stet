@@ -1,5 +1,6 @@
 // Totals for each band of wind speed and temperature.
 import ./power { Energy }
+import ./running_time { micros_per_hour, to_hours }
 import ./weather { Conditions, Measure }
 
 // The width of a band. Weather stations aren't accurate to less than a tenth.
@@ -57,9 +58,7 @@ pub data Cell {
   energy: Energy = 0,          // what the turbine would have made while any of them listened
 }
 
-const micros_per_hour = 3.6e9
-
-pub fn Cell.hours(self) -> F64 { F64(@listening_micros) / micros_per_hour }
+pub fn Cell.hours(self) -> F64 { to_hours(@listening_micros) }
 
 pub type Activity = never_monitored | no_bats | passes_per_hour(F64)
 
@@ -71,7 +70,7 @@ pub fn Cell.activity(self) -> Activity {
   if @passes == 0 { return :no_bats }
 
   // Dividing just once keeps a round rate exact, so it gets the shade that the legend shows.
-  :passes_per_hour(F64(@passes) * micros_per_hour / F64(@listening_micros))
+  :passes_per_hour(F64(@passes) * F64(micros_per_hour) / F64(@listening_micros))
 }
 
 // There's a column for each band of wind, from calm upward. Its cells go from cold to warm.

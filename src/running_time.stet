@@ -9,6 +9,10 @@ pub fn Span.length(self) -> Duration { @end - @start }
 
 pub fn total_micros(spans: [Span]) -> Int { spans.sum(span => span.length().micros()) }
 
+pub const micros_per_hour = 3_600_000_000
+
+pub fn to_hours(micros: i128) -> F64 { F64(micros) / F64(micros_per_hour) }
+
 // The number of microseconds that are in both spans.
 pub spec fn Span.overlap(self, other: Span) -> Int {
   max(min(@end, other.end).micros() - max(@start, other.start).micros(), 0)

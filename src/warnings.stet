@@ -3,7 +3,7 @@ import time
 import ./formats { rounded }
 import ./inputs { Source }
 import ./power { Curve }
-import ./running_time { Span }
+import ./running_time { Span, to_hours, total_micros }
 import ./stuck_wind
 import ./survey { Survey, Tally }
 import ./weather { Period, Timeline }
@@ -71,7 +71,8 @@ fn long_silences(given: Survey) -> List<Text> {
     for silence in detector.long_silences {
       ran = detector.running.during(silence)
       found.push(
-        "detector \"{detector.name}\" ran for {hours(ran)} h without a click, from {first_day(ran)}"
+        "detector \"{detector.name}\" ran for {hours_in(ran)} h without a click, "
+          + "from {first_day(ran)}"
       )
     }
   }
@@ -81,7 +82,7 @@ fn long_silences(given: Survey) -> List<Text> {
 
 fn unchanging_wind(monitored: [Period]) -> List<Text> {
   stuck_wind.stretches(monitored).map(stuck => {
-    "the wind stays at {weather.show(stuck.wind)} m/s for {hours(stuck.times)} h "
+    "the wind stays at {weather.show(stuck.wind)} m/s for {hours_in(stuck.times)} h "
       + "of monitored time, from {first_day(stuck.times)}"
   })
 }
@@ -106,8 +107,6 @@ fn cells_that_span_lines(sources: [Source]) -> List<Text> {
   found
 }
 
-fn hours(spans: [Span]) -> Text {
-  rounded(F64(running_time.total_micros(spans)) / F64(1h.micros()))
-}
+fn hours_in(spans: [Span]) -> Text { rounded(to_hours(total_micros(spans))) }
 
 fn first_day(spans: [Span]) -> time.Date { time.date(spans[0].start) }
