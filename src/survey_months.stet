@@ -65,6 +65,7 @@ pub fn Survey.by_month(self, whole: Grid, offset: UtcOffset) -> List<Grid> {
   for at, period in monitored {
     invariant add_up_to(months, whole, bin => Amounts { energy: @energy_of(monitored[..at], bin) })
 
+    // These periods merge all the detectors' runs, so they give the energy but not the hours.
     spread(edit months, period, offset, listeners: 0, watts: @turbine.watts(period.conditions.wind))
   }
 
@@ -112,6 +113,7 @@ fn add_listening(edit months: List<Grid>, listened: [Period], offset: UtcOffset)
       listening_micros: micros_of(listened[..at], bin),
     })
 
+    // Adding energy here would count it again for each detector that ran at the same time.
     spread(edit months, period, offset, listeners: 1, watts: 0)
   }
 }
