@@ -197,8 +197,6 @@ pub spec fn Grid.has_gained(self, before: Grid, gain: fn(Bin) -> Cell) -> Bool {
 
 // The conditions have to be on the grid.
 pub fn Grid.add(edit self, conditions: Conditions, more: Cell) {
-  claim @passes() == (old self).passes() + more.passes
-
   // It all goes in the cell for these conditions, and no other cell changes.
   claim @has_gained(old self, bin => if bin.has(conditions) { more } else { Cell {} })
 

@@ -68,11 +68,17 @@ fn Plan.rank(self) -> (Energy, Int, Int, Int) {
   (@lost, -@covered, @limits.wind_edge, -@limits.temperature_edge)
 }
 
-// The spec's whole promise about the chosen limits.
+// It covers at least the target share of matched passes, and no other limits on the grid do so for
+// less energy, or win a tie by the rule in NOTES.md.
 pub spec fn Plan.is_cheapest_for(self, target: Target, totals: Grid) -> Bool {
-  @is_true_of(totals) and @limits.meet(target, totals) and every other: Limits {
-    if other.are_on(totals) and other.meet(target, totals) { @lost <= other.energy_lost(totals) }
-  }
+  @is_true_of(totals)
+    and @limits.meet(target, totals)
+    and (every other: Limits {
+      if other.are_on(totals) and other.meet(target, totals) { @lost <= other.energy_lost(totals) }
+    })
+    and every other: Plan {
+      if other.is_true_of(totals) and other.limits.meet(target, totals) { not other.beats(self) }
+    }
 }
 
 pub spec fn is_share(covered: Int, passes: Int, share: Percent) -> Bool {
@@ -88,22 +94,7 @@ pub fn passes_needed(passes: Size, share: Percent) -> i128 {
 }
 
 pub fn cheapest(totals: Grid, target: Target) -> Plan {
-  claim result.is_true_of(totals)
-
-  // The chosen limits cover at least the target share of matched passes.
-  claim result.limits.meet(target, totals)
-
-  // No other limits on the grid do that for less.
-  claim every other: Limits {
-    if other.are_on(totals) and other.meet(target, totals) {
-      result.lost <= other.energy_lost(totals)
-    }
-  }
-
-  // Ties are settled by the rule in NOTES.md.
-  claim every other: Plan {
-    if other.is_true_of(totals) and other.limits.meet(target, totals) { not other.beats(result) }
-  }
+  claim result.is_cheapest_for(target, totals)
 
   // If there are bats, rounding never leaves them all unprotected.
   claim if totals.passes() > 0 { result.covered > 0 and result.limits.wind_edge > 0 }

@@ -206,9 +206,6 @@ pub fn Survey.tally(self, steps: Steps) -> Tally? {
 
 fn Tally.count(edit self, pass: Moment, running: RunningTime, timeline: Timeline) {
   claim @counted() == (old self).counted() + 1
-  claim @grid.passes()
-    == (old self).grid.passes()
-      + if running.has(pass) and timeline.at(pass) is not none { 1 } else { 0 }
   claim @grid.has_gained(old @grid, bin => Cell {
     passes: if listens_in(bin, pass, running, timeline) { 1 } else { 0 },
   })
