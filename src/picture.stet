@@ -7,7 +7,7 @@ import ./heat_map
 import ./summary
 
 const title = "Bat activity by weather"
-pub const margin = 24.0
+const margin = 24.0
 pub const line_height = 22
 
 // The page ends with lines of the summary, and is as tall as they need.
